@@ -1,0 +1,16 @@
+// A design has a card for each part of the outfit, and a card lists that part's steps in order.
+import ./materials { Amount }
+
+// Any difference between two steps makes one a change to the other.
+pub data Step {
+  name: Text,
+  pattern: Text = "",          // The designer's words for how it's done, such as "waves".
+  is_permanent: Bool = false,  // Cutting and gluing can't be undone, and seal the steps beneath.
+  amounts: List<Amount> = [],  // What one piece takes.
+}
+
+pub fn Step.trimmings(self) -> List<Amount> {
+  @amounts.filter(amount => amount.material.is_trimming)
+}
+
+pub fn Step.has_trimmings(self) -> Bool { @amounts.any(amount => amount.material.is_trimming) }
