@@ -14,3 +14,9 @@ pub fn Step.trimmings(self) -> List<Amount> {
 }
 
 pub fn Step.has_trimmings(self) -> Bool { @amounts.any(amount => amount.material.is_trimming) }
+
+// A card with no steps drops its part from the outfit.
+pub data Card { part: Text, steps: List<Step> }
+
+// A revision is a design too, with cards for just the parts that it changes.
+pub data Design { name: Text, cards: List<Card> }

@@ -9,3 +9,30 @@ pub data Material {
 }
 
 pub data Amount { material: Material, quantity: Quantity }
+
+// Quantities by their material's name. A material that's left out has none.
+pub type Totals = Map<Text, Quantity>
+
+pub data TooLarge {}
+
+pub TooLarge is Shown {
+  fn text(self) -> LogLine { "a total is too large to count" }
+}
+
+pub spec fn quantity_in(amounts: [Amount], name: Text) -> Int {
+  amounts.sum(amount => if amount.material.name == name { amount.quantity } else { 0 })
+}
+
+pub fn total(amounts: [Amount]) -> Totals {
+  claim if succeeds {
+    every name: Text { (result.get(name) else 0) == quantity_in(amounts, name) }
+  }
+
+  var totals: Totals = Map()
+  for amount in amounts {
+    so_far: Int = totals.get(amount.material.name) else 0
+    totals[amount.material.name] = so_far.checked_add(amount.quantity) else fail TooLarge {}
+  }
+
+  totals
+}

@@ -1,6 +1,7 @@
 // Materials and steps that several modules' tests use.
-import ./design { Step }
+import ./design { Card, Design, Step }
 import ./materials { Amount, Material, Quantity }
+import ./workshop { Batch, Workshop }
 
 pub fn satin(quantity: Quantity) -> Amount {
   Amount { material: Material { name: "satin", unit: "cm", is_trimming: false }, quantity }
@@ -18,3 +19,22 @@ pub const stones = Step { name: "stones", amounts: [satin(5), trimming("stone", 
 pub const varnish = Step { name: "varnish", is_permanent: true }
 pub const white_plumes = Step { name: "plumes", amounts: [trimming("white", 6)] }
 pub const gold_plumes = Step { name: "plumes", amounts: [trimming("gold", 6)] }
+
+pub fn design_of(part: Str, steps: [Step]) -> Design {
+  Design { name: "test", cards: [Card { part, steps }] }
+}
+
+pub fn skirts(first: Quantity, last: Quantity) -> Batch {
+  Batch { part: "skirt", size: "M", first, last }
+}
+
+// Ten skirts are ordered. Numbers 1 to 4 are finished, 5 and 6 are sewn, and 7 and 8 are cut.
+pub fn halfway() -> Workshop {
+  var floor = Workshop.new()
+  floor.order("M", 10)
+  floor.approve(design_of("skirt", [cut, sew, white_plumes]))
+  _ = floor.work(skirts(1, 8), "cut")
+  _ = floor.work(skirts(1, 6), "sew")
+  _ = floor.work(skirts(1, 4), "plumes")
+  floor
+}
