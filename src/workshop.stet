@@ -1,6 +1,6 @@
 // The workshop floor: what's ordered, what's approved, and the steps that are on each piece.
 import ./design { Design, Step }
-import ./materials { Amount, Quantity, TooLarge, Totals }
+import ./materials { Amount, Quantity, TooLarge, Totals, quantity_in }
 import ./revision { Verdict, agree }
 
 // Names one piece. Each part's pieces in a size are numbered from 1 up to that size's order.
@@ -10,7 +10,15 @@ pub data Batch { part: Text, size: Text, first: Quantity, last: Quantity } where
 
 fn Batch.ticket(self, number: Quantity) -> Ticket { Ticket { part: @part, size: @size, number } }
 
-pub type Reason = not_ordered | no_card | sent_back | finished | next_step_is(Text)
+pub type Reason =
+  | not_ordered
+  | no_card
+  | sent_back
+  | finished
+  | next_step_is(Text)
+  | nothing_to_undo
+  | top_step_is(Text)
+  | not_started
 
 pub data Refusal { ticket: Ticket, reason: Reason }
 
@@ -22,9 +30,20 @@ pub Refusal is Shown {
       :sent_back => "doesn't match the approved design, so it's on the rework list"
       :finished => "is already finished"
       :next_step_is(name) => "needs {name} next"
+      :nothing_to_undo => "has nothing to undo"
+      :top_step_is(name) => "needs {name} undone next"
+      :not_started => "hasn't been started"
     }
 
     "{@ticket.part} {@ticket.size} {@ticket.number} {why}"
+  }
+}
+
+pub data TooManyDamaged { material: Text, removed: Int }
+
+pub TooManyDamaged is Shown {
+  fn text(self) -> Text {
+    "more {@material} is damaged than the {@removed} that could be salvaged"
   }
 }
 
@@ -86,4 +105,85 @@ fn Workshop.next_step(self, ticket: Ticket) -> Step {
   card = @card(ticket.part)
   if card.is_empty() { fail Reason.no_card }
   card.get(verdict.kept) else fail Reason.finished
+}
+
+// How much of a trimming is on all the pieces in the workshop.
+pub spec fn Workshop.sewn_on(self, name: Text) -> Int {
+  @pieces.values().sum(done => done.sum(step => quantity_in(step.trimmings(), name)))
+}
+
+// Records that a step has come off each piece of the batch, and returns the sound trimmings.
+pub fn Workshop.undo(edit self, batch: Batch, step_name: Str, damaged: [Amount]) -> Totals {
+  // What's salvaged is just what left the pieces, less the damage. So it can't be salvaged again.
+  claim if succeeds {
+    every name: Text {
+      (result.get(name) else 0) + quantity_in(damaged, name)
+        == (old self).sewn_on(name) - @sewn_on(name)
+    }
+  }
+
+  var removed = List<Amount>()
+  for number in batch.first..=batch.last {
+    invariant every name: Text {
+      quantity_in(removed, name) == (old self).sewn_on(name) - @sewn_on(name)
+    }
+
+    removed.append(@undo_on(batch.ticket(number), step_name).trimmings())
+  }
+
+  less_damage(materials.total(removed), damaged)
+}
+
+fn Workshop.undo_on(edit self, ticket: Ticket, step_name: Str) -> Step {
+  claim if succeeds { (old self).done(ticket) == @done(ticket) + [result] }
+
+  claim if succeeds {
+    every name: Text {
+      (old self).sewn_on(name) - @sewn_on(name) == quantity_in(result.trimmings(), name)
+    }
+  }
+
+  // Only what the verdict sends back can come off.
+  claim if succeeds { @done(ticket).size >= (old self).verdict(ticket).kept }
+
+  top = @to_undo(ticket).last() else fail Refusal { ticket, reason: :nothing_to_undo }
+  if top.name != step_name { fail Refusal { ticket, reason: :top_step_is(top.name) } }
+  @pieces[ticket].pop() else panic("a piece with a step to undo has a step")
+}
+
+fn Workshop.to_undo(self, ticket: Ticket) -> [Step] { @done(ticket)[@verdict(ticket).kept..] }
+
+fn less_damage(removed: Totals, damaged: [Amount]) -> Totals {
+  claim if succeeds {
+    every name: Text {
+      (result.get(name) else 0) == (removed.get(name) else 0) - quantity_in(damaged, name)
+    }
+  }
+
+  var sound = copy removed
+  for amount in damaged {
+    name = amount.material.name
+    left = (sound.get(name) else 0) - amount.quantity
+    if left < 0 {
+      fail TooManyDamaged { material: name, removed: removed.get(name) else 0 }
+    }
+
+    if left == 0 { sound.swap_remove(name) } else { sound[name] = left }
+  }
+
+  sound
+}
+
+// Throws the pieces away with whatever is on them, which frees their numbers for new ones. Returns
+// the steps that were on each.
+pub fn Workshop.discard(edit self, batch: Batch) -> List<List<Step>> {
+  var discarded = List<List<Step>>()
+  for number in batch.first..=batch.last {
+    ticket = batch.ticket(number)
+    done = @pieces.swap_remove(ticket) else []
+    if done.is_empty() { fail Refusal { ticket, reason: :not_started } }
+    discarded.push(done)
+  }
+
+  discarded
 }

@@ -1,4 +1,7 @@
-import ./samples { cut, design_of, halfway, skirts, white_plumes, zigzag }
+import ./samples {
+  cut, design_of, gold_plumes, halfway, sew, short_cut, skirts, stones, trimming, white_plumes,
+  zigzag,
+}
 
 test "work takes each piece's materials" {
   var floor = halfway()
@@ -28,4 +31,50 @@ test "orders add up" {
   floor.order("M", 5)
   expect floor.orders["M"] == 15
   expect floor.order("M", Int.max_value()) fails TooLarge {}
+}
+
+fn changed_to_gold() -> Workshop {
+  var floor = halfway()
+  floor.approve(design_of("skirt", [cut, sew, gold_plumes]))
+  floor
+}
+
+test "a removal that's written twice is refused, even after the piece is reworked" {
+  var floor = changed_to_gold()
+  expect floor.undo(skirts(1, 4), "plumes", []) == Map.of_pairs([("white", 24)])
+  expect floor.undo(skirts(1, 4), "plumes", []) fails Refusal { reason: :nothing_to_undo, .. }
+  expect floor.work(skirts(1, 4), "plumes") == Map.of_pairs([("gold", 24)])
+  expect floor.undo(skirts(1, 4), "plumes", []) fails Refusal { reason: :nothing_to_undo, .. }
+}
+
+fn salvage_with(damaged: [Amount]) -> Totals {
+  var floor = changed_to_gold()
+  floor.undo(skirts(1, 2), "plumes", damaged)
+}
+
+test "damaged trimmings aren't salvaged" {
+  expect salvage_with([trimming("white", 5)]) == Map.of_pairs([("white", 7)])
+  expect salvage_with([trimming("white", 12)]).is_empty()
+  expect salvage_with([trimming("white", 7), trimming("white", 6)]) fails TooManyDamaged {
+    material: "white",
+    removed: 12,
+  }
+
+  expect salvage_with([trimming("gold", 1)]) fails TooManyDamaged { material: "gold", removed: 0 }
+}
+
+test "steps come off last first, and only their trimmings are salvaged" {
+  var floor = halfway()
+  floor.approve(design_of("skirt", [cut, sew, white_plumes, stones]))
+  _ = floor.work(skirts(1, 1), "stones")
+  floor.approve(design_of("skirt", [short_cut]))
+  expect floor.undo(skirts(1, 1), "plumes", []) fails Refusal { reason: :top_step_is("stones"), .. }
+  expect floor.undo(skirts(1, 1), "stones", []) == Map.of_pairs([("stone", 20)])
+}
+
+test "a discarded piece's number is free for a new one" {
+  var floor = halfway()
+  expect floor.discard(skirts(6, 7)) == [[cut, sew], [cut]]
+  expect floor.discard(skirts(7, 7)) fails Refusal { reason: :not_started, .. }
+  expect floor.work(skirts(6, 7), "cut") == Map.of_pairs([("satin", 200)])
 }
