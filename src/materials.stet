@@ -36,3 +36,12 @@ pub fn total(amounts: [Amount]) -> Totals {
 
   totals
 }
+
+pub fn times(amounts: [Amount], pieces: Int) -> List<Amount> {
+  require pieces >= 0
+
+  if pieces == 0 { return [] }
+  amounts.map(amount => {
+    Amount { ..amount, quantity: amount.quantity.checked_mul(pieces) else fail TooLarge {} }
+  })
+}

@@ -151,7 +151,7 @@ fn Workshop.undo_on(edit self, ticket: Ticket, step_name: Str) -> Step {
   @pieces[ticket].pop() else panic("a piece with a step to undo has a step")
 }
 
-fn Workshop.to_undo(self, ticket: Ticket) -> [Step] { @done(ticket)[@verdict(ticket).kept..] }
+pub fn Workshop.to_undo(self, ticket: Ticket) -> [Step] { @done(ticket)[@verdict(ticket).kept..] }
 
 fn less_damage(removed: Totals, damaged: [Amount]) -> Totals {
   claim if succeeds {

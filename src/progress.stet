@@ -1,0 +1,106 @@
+// Where the workshop stands: what's complete, what's sent back, and what finishing would take.
+import ./design { Step }
+import ./materials { Amount, TooLarge, Totals }
+import ./revision { Fate }
+import ./workshop { Batch, Ticket, Workshop }
+
+// Any finished pieces of one size go together, whatever their numbers.
+pub fn complete_outfits(floor: Workshop, size: Str) -> Int {
+  // Each outfit has a piece of its own for every part.
+  claim every part, card in floor.cards {
+    card.is_empty() or result <= matching_pieces(floor, part, size, card)
+  }
+
+  // No outfit is missed, and there are none without a design.
+  claim if floor.cards.all((_, card) => card.is_empty()) {
+    result == 0
+  } else {
+    any part, card in floor.cards {
+      not card.is_empty() and result == matching_pieces(floor, part, size, card)
+    }
+  }
+
+  finished = floor.cards.entry_list().filter(card => not card.value.is_empty()).map(card => {
+    floor.pieces.count((ticket, done) => {
+      ticket.part == card.key and ticket.size == size and done == card.value
+    })
+  })
+
+  finished.min() else 0
+}
+
+spec fn matching_pieces(floor: Workshop, part: Str, size: Str, card: [Step]) -> Int {
+  floor.pieces.entry_list().count(piece => {
+    piece.key.part == part and piece.key.size == size and piece.value == card
+  })
+}
+
+// A line of the rework list. `undo` is in the order that the steps come off.
+pub data Job { batch: Batch, fate: Fate, undo: List<Step> }
+
+pub fn Job.pieces(self) -> Int { @batch.last - @batch.first + 1 }
+
+pub fn Job.trimmings(self) -> List<Amount> {
+  materials.times(@undo.flat_map(step => step.trimmings()), @pieces())
+}
+
+// Consecutive pieces that need the same work share a job.
+pub fn rework_list(floor: Workshop) -> List<Job> {
+  var tickets = floor.pieces.keys().filter(ticket => floor.verdict(ticket).fate is not :carry_on)
+  tickets.sort_by(ticket => place_in_list(floor, ticket))
+
+  var jobs = List<Job>()
+  for ticket in tickets {
+    fate = floor.verdict(ticket).fate
+    undo = floor.to_undo(ticket).reversed()
+    if edit jobs.last() is some(job)
+        and follows(ticket, job.batch)
+        and job.fate == fate
+        and job.undo == undo {
+      job.batch.last = ticket.number
+    } else {
+      Ticket { part, size, number } = ticket
+      jobs.push(Job { batch: Batch { part, size, first: number, last: number }, fate, undo })
+    }
+  }
+
+  jobs
+}
+
+fn place_in_list(floor: Workshop, ticket: Ticket) -> (Int, Int, Int) {
+  part = floor.cards.position(ticket.part) else panic("a started part has a card")
+  size = floor.orders.position(ticket.size) else panic("a started piece was ordered")
+  (part, size, ticket.number)
+}
+
+fn follows(ticket: Ticket, batch: Batch) -> Bool {
+  ticket.part == batch.part and ticket.size == batch.size and ticket.number - 1 == batch.last
+}
+
+// The trimmings that the rework list would free, if none were damaged.
+pub fn still_to_salvage(floor: Workshop) -> Totals {
+  materials.total(rework_list(floor).flat_map(job => job.trimmings()))
+}
+
+// The materials that it would take to finish the order, with its rework and its replacements.
+pub fn still_needed(floor: Workshop) -> Totals {
+  var needed = List<Amount>()
+  for part, card in floor.cards {
+    for size, ordered in floor.orders {
+      started = floor.pieces.filter_map((ticket, _) => {
+        if ticket.part == part and ticket.size == size { usable_steps(floor, ticket) } else { none }
+      })
+
+      for at, step in card {
+        needed.append(materials.times(step.amounts, ordered - started.count(usable => usable > at)))
+      }
+    }
+  }
+
+  materials.total(needed)
+}
+
+fn usable_steps(floor: Workshop, ticket: Ticket) -> Int {
+  verdict = floor.verdict(ticket)
+  if verdict.fate is :give_up { 0 } else { verdict.kept }
+}

@@ -1,0 +1,64 @@
+import ./samples {
+  cut, design_of, gold_plumes, halfway, sew, short_cut, skirts, stones, white_plumes, zigzag,
+}
+
+fn revised_to(steps: [Step]) -> Workshop {
+  var floor = halfway()
+  floor.approve(design_of("skirt", steps))
+  floor
+}
+
+test "an outfit needs every part in its own size" {
+  var floor = halfway()
+  expect complete_outfits(floor, "M") == 4
+
+  floor.order("G", 10)
+  floor.approve(design_of("hat", [cut]))
+  _ = floor.work(Batch { part: "hat", size: "G", first: 1, last: 10 }, "cut")
+  expect complete_outfits(floor, "M") == 0 and complete_outfits(floor, "G") == 0
+
+  _ = floor.work(Batch { part: "hat", size: "M", first: 8, last: 10 }, "cut")
+  expect complete_outfits(floor, "M") == 3
+
+  floor.approve(design_of("hat", []))
+  expect complete_outfits(floor, "M") == 4
+}
+
+test "an outfit of an earlier design counts again only if that design comes back" {
+  var floor = revised_to([cut, sew, gold_plumes])
+  expect complete_outfits(floor, "M") == 0
+
+  _ = floor.undo(skirts(1, 1), "plumes", [])
+  floor.approve(design_of("skirt", [cut, sew, white_plumes]))
+  expect complete_outfits(floor, "M") == 3
+  expect rework_list(floor).is_empty()
+}
+
+test "a new last step sends nothing back, but leaves nothing complete" {
+  floor = revised_to([cut, sew, white_plumes, stones])
+  expect rework_list(floor).is_empty() and complete_outfits(floor, "M") == 0
+}
+
+test "the rework list groups consecutive pieces that need the same work" {
+  var floor = revised_to([cut, zigzag, white_plumes])
+  _ = floor.discard(skirts(2, 2))
+  expect rework_list(floor) == [
+    Job { batch: skirts(1, 1), fate: :rework, undo: [white_plumes, sew] },
+    Job { batch: skirts(3, 4), fate: :rework, undo: [white_plumes, sew] },
+    Job { batch: skirts(5, 6), fate: :rework, undo: [sew] },
+  ]
+  expect still_to_salvage(floor) == Map.of_pairs([("white", 18)])
+}
+
+test "needs cover new work, rework and replacements" {
+  expect still_needed(halfway()) == Map.of_pairs([("satin", 200), ("white", 36)])
+  expect still_needed(revised_to([cut, zigzag, white_plumes]))
+    == Map.of_pairs([("satin", 200), ("white", 60)])
+  expect still_needed(revised_to([short_cut])) == Map.of_pairs([("satin", 800)])
+}
+
+test "a need that's too large to count is a failure" {
+  var floor = halfway()
+  floor.order("G", Int.max_value())
+  expect still_needed(floor) fails TooLarge {}
+}
