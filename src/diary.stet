@@ -1,0 +1,203 @@
+// Reads the workshop's diary, which both trackers follow. README.md describes its lines.
+import unicode
+import ./design { Card, Design, Step }
+import ./materials { Amount, Material, Quantity }
+import ./workshop { Batch }
+
+pub type Event =
+  | order(size: Text, outfits: Quantity)
+  | receive(List<Amount>)
+  | approve(Design)
+  | work(Batch, steps: List<Text>)
+  | undo(Batch, step: Text, damaged: List<Amount>)
+  | discard(Batch)
+
+pub data Entry { line: Int, event: Event }
+pub data Week { number: Quantity, entries: List<Entry> = [] }
+
+pub data Diary {
+  materials: Map<Text, Material> = Map(),
+  designs: Map<Text, Design> = Map(),
+  weeks: List<Week> = [],
+}
+
+// A line that can't be read, or that records something that can't have happened.
+pub data BadLine { line: Int, message: Text }
+
+data Mistake { message: Text }
+
+pub fn parse(text: Str) -> Diary {
+  var reader = Reader {}
+
+  // An accented letter can be typed in two ways, and both have to give the same name.
+  normalized = unicode.nfc(text.trim_prefix("\u{feff}"))
+  for index, line in normalized.lines() {
+    spaced = line.cut('#').0.replace(",", " , ").replace(":", " : ")
+    words = spaced.words().list()
+    keyword = words.first() else continue
+    if keyword is not "part" | "drop" | "step" | "permanent" { reader.end_design() }
+    if keyword is "part" | "drop" { reader.end_part() }
+    reader.line = index + 1
+    reader.read_line(words) catch e { fail BadLine { line: reader.line, message: e.message } }
+  }
+
+  reader.end_design()
+  reader.diary
+}
+
+type Reader {
+  diary: Diary = Diary {},
+  line: Int = 0,
+  draft: Design? = none,         // The design whose lines are being read.
+  empty_part_line: Int? = none,  // Where its last part began, until that has a step.
+}
+
+fn Reader.read_line(edit self, words: [Str]) {
+  if words.any(word => word.chars.any(c => c.is_unsafe_to_print())) {
+    fail Mistake { message: "there's a control character in this line" }
+  }
+
+  match words {
+    ["material", name, unit] => @declare(Material { name, unit, is_trimming: false })
+    ["trimming", name, unit] => @declare(Material { name, unit, is_trimming: true })
+    ["design", name] => @begin_design(name)
+    ["part", name] => {
+      @add_card(name)
+      @empty_part_line = @line
+    }
+    ["drop", name] => @add_card(name)
+    ["step", _, ..] => @add_step(words[1..], is_permanent: false)
+    ["permanent", "step", _, ..] => @add_step(words[2..], is_permanent: true)
+    ["week", number] => @begin_week(quantity(number))
+    ["order", size, outfits] => @record(:order(size, quantity(outfits)))
+    ["receive", _, ..] => @record(:receive(@amounts(words[1..])))
+    ["approve", name] => @record(:approve(@design_named(name)))
+    ["work", part, size, numbers, _, ..] =>
+      @record(:work(batch(part, size, numbers), words[4..].map(step => "{step}")))
+    ["undo", part, size, numbers, step] => @record(:undo(batch(part, size, numbers), step, []))
+    ["undo", part, size, numbers, step, "damaged", ..] =>
+      @record(:undo(batch(part, size, numbers), step, @amounts(words[6..])))
+    ["discard", part, size, numbers] => @record(:discard(batch(part, size, numbers)))
+    else => fail Mistake { message: "expected {form_of(words[0])}" }
+  }
+}
+
+table form_of(keyword: Str) -> Str {
+  "material"            => "material NAME UNIT"
+  "trimming"            => "trimming NAME UNIT"
+  "design"              => "design NAME"
+  "part"                => "part NAME"
+  "drop"                => "drop PART"
+  "step" or "permanent" => "[permanent] step NAME [PATTERN...] [: AMOUNTS]"
+  "week"                => "week NUMBER"
+  "order"               => "order SIZE OUTFITS"
+  "receive"             => "receive AMOUNTS"
+  "approve"             => "approve DESIGN"
+  "work"                => "work PART SIZE NUMBERS STEP..."
+  "undo"                => "undo PART SIZE NUMBERS STEP [damaged AMOUNTS]"
+  "discard"             => "discard PART SIZE NUMBERS"
+  else                  => "a line that starts with a keyword, such as week, receive, work or undo"
+}
+
+fn Reader.declare(edit self, take material: Material) {
+  if @diary.materials.has(material.name) {
+    fail Mistake { message: "there's already a material named {material.name}" }
+  }
+
+  @diary.materials[material.name] = material
+}
+
+fn Reader.begin_design(edit self, name: Str) {
+  if @diary.designs.has(name) {
+    fail Mistake { message: "there's already a design named {name}" }
+  }
+
+  @draft = Design { name, cards: [] }
+}
+
+fn Reader.add_card(edit self, part: Str) {
+  edit draft = @draft else fail Mistake { message: "this has to be in a design" }
+  if draft.cards.any(card => card.part == part) {
+    fail Mistake { message: "this design already has {part}" }
+  }
+
+  draft.cards.push(Card { part, steps: [] })
+}
+
+fn Reader.add_step(edit self, words: [Str], is_permanent: Bool) {
+  colon = words.find(":")
+  title = words[..colon else words.size]
+  name = title.first() else fail Mistake { message: "a step needs a name" }
+  amounts = if colon is some(at) { @amounts(words[at + 1..]) } else { [] }
+
+  edit draft = @draft else fail Mistake { message: "a step has to be in a part" }
+  edit card = draft.cards.last() else fail Mistake { message: "a step has to be in a part" }
+  if card.steps.is_empty() and @empty_part_line is none {
+    fail Mistake { message: "{card.part} is dropped, so it can't have steps" }
+  }
+
+  if card.steps.any(step => step.name == name) {
+    fail Mistake { message: "{card.part} already has a step named {name}" }
+  }
+
+  card.steps.push(Step { name, pattern: title[1..].join(" "), is_permanent, amounts })
+  @empty_part_line = none
+}
+
+// A card with no steps drops its part, which mustn't happen because its steps were forgotten.
+fn Reader.end_part(self) {
+  if @empty_part_line is some(line) { fail BadLine { line, message: "this part has no steps" } }
+}
+
+fn Reader.end_design(edit self) {
+  @end_part()
+  if @draft.take() is some(draft) { @diary.designs[draft.name] = draft }
+}
+
+fn Reader.design_named(self, name: Str) -> Design {
+  @diary.designs.get(name) else fail Mistake { message: "no design named {name} comes before this" }
+}
+
+fn Reader.begin_week(edit self, number: Quantity) {
+  if @diary.weeks.last() is some(previous) and number <= previous.number {
+    fail Mistake { message: "week {number} can't follow week {previous.number}" }
+  }
+
+  @diary.weeks.push(Week { number })
+}
+
+fn Reader.record(edit self, take event: Event) {
+  edit week = @diary.weeks.last() else fail Mistake { message: "this has to be in a week" }
+  week.entries.push(Entry { line: @line, event })
+}
+
+// They're sorted, so that listing a step's materials in another order isn't a change to it.
+fn Reader.amounts(self, words: [Str]) -> List<Amount> {
+  var amounts = List<Amount>()
+  for item in words.split_where(word => word == ",") {
+    [number, name] = item
+      else fail Mistake { message: "expected whole amounts, as in 120 satin, 6 plume" }
+    material = @diary.materials.get(name)
+      else fail Mistake { message: "no material named {name} comes before this" }
+    if amounts.any(amount => amount.material.name == name) {
+      fail Mistake { message: "{name} is listed twice" }
+    }
+
+    amounts.push(Amount { material, quantity: quantity(number) })
+  }
+
+  amounts.sorted_by(amount => amount.material.name[..])
+}
+
+fn batch(part: Str, size: Str, numbers: Str) -> Batch {
+  (from, to) = numbers.cut('-')
+  first = quantity(from)
+  last = quantity(to else from)
+  if first > last { fail Mistake { message: "{numbers} runs backward" } }
+  Batch { part, size, first, last }
+}
+
+fn quantity(word: Str) -> Quantity {
+  if word.to_int() is some(number) and number > 0 { return number }
+  fail Mistake { message: "\"{word}\" isn't a whole number from 1 to {Int.max_value()}" }
+}

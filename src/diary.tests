@@ -1,0 +1,90 @@
+import ./samples { cut, skirts, stones, trimming, zigzag }
+
+const every_line = """
+  material satin cm  # The cloth.
+  trimming stone each
+
+  design first
+    part skirt
+      permanent step cut: 100 satin
+      step sew zigzag
+      step stones: 20 stone,5 satin
+    drop cape
+  week 2
+  order M 10
+  receive 40 stone
+  approve first
+  work skirt M 1-3 cut sew
+  undo skirt M 2 sew
+  undo skirt M 1 stones damaged 4 stone
+  discard skirt M 3
+  """
+
+test "each kind of line is read" {
+  first = Design {
+    name: "first",
+    cards: [Card { part: "skirt", steps: [cut, zigzag, stones] }, Card { part: "cape", steps: [] }],
+  }
+
+  week = parse(every_line).weeks[0]
+  expect week.number == 2 and week.entries[0].line == 11
+  expect week.entries.map(entry => entry.event) == [
+    :order("M", 10),
+    :receive([trimming("stone", 40)]),
+    :approve(first),
+    :work(skirts(1, 3), ["cut", "sew"]),
+    :undo(skirts(2, 2), "sew", []),
+    :undo(skirts(1, 1), "stones", [trimming("stone", 4)]),
+    :discard(skirts(3, 3)),
+  ]
+}
+
+test "a diary from another editor reads the same" {
+  expect parse("\u{feff}" + every_line.replace("\n", "\r\n")) == parse(every_line)
+  expect parse("trimming paete\u{302} un").materials.has("paetê")
+}
+
+// Here a semicolon ends a line.
+fn mistake_in(lines: Str) -> Text {
+  _ = parse(lines.replace(";", "\n")) catch e { return "{e.line}: {e.message}" }
+  "none"
+}
+
+test "a mistake in a design names its line" {
+  expect mistake_in("design a; design a") == "2: there's already a design named a"
+  expect mistake_in("design a; part hat; part cape; step sew") == "2: this part has no steps"
+  expect mistake_in("design a; part hat") == "2: this part has no steps"
+  expect mistake_in("design a; drop hat; drop hat") == "3: this design already has hat"
+  expect mistake_in("design a; drop hat; step sew") == "3: hat is dropped, so it can't have steps"
+  expect mistake_in("design a; part hat; step x; step x") == "4: hat already has a step named x"
+  expect mistake_in("design a; part hat; step x; week 1; step y") == "5: a step has to be in a part"
+  expect mistake_in("design a; part hat; step : 1 x") == "3: a step needs a name"
+  expect mistake_in("part hat") == "1: this has to be in a design"
+}
+
+test "a mistake in a week names its line" {
+  expect mistake_in("order M 1") == "1: this has to be in a week"
+  expect mistake_in("week 2; week 2") == "2: week 2 can't follow week 2"
+  expect mistake_in("week 1; approve a") == "2: no design named a comes before this"
+  expect mistake_in("week 1; discard hat M 3-2") == "2: 3-2 runs backward"
+  expect mistake_in("week 1; work hat M 1") == "2: expected work PART SIZE NUMBERS STEP..."
+  expect mistake_in("week 1; order M {each("0", "-1", "1.5", "9223372036854775808")}")
+    .contains("isn't a whole number")
+}
+
+test "a mistake in materials names its line" {
+  expect mistake_in("material x m; trimming x m") == "2: there's already a material named x"
+  expect mistake_in("week 1; receive 1 x") == "2: no material named x comes before this"
+  expect mistake_in("material x m; week 1; receive 1 x, 2 x") == "3: x is listed twice"
+  expect mistake_in("material x m; week 1; receive 1,5 x").starts_with("3: expected whole amounts")
+}
+
+test "a damaged diary is read or refused, without a panic" (
+  position: u16,
+  inserted: Text,
+  is_cut: Bool,
+) {
+  at = Int(position) % every_line.size
+  text = "{every_line[..at]}{inserted}{if is_cut { "" } else { every_line[at + 1..] }}"
+  _ = parse(text) catch e { expect 1 <= e.line <= text.lines().size }
+}
