@@ -24,6 +24,10 @@ pub data Diary {
 // A line that can't be read, or that records something that can't have happened.
 pub data BadLine { line: Int, message: Text }
 
+pub BadLine is Shown {
+  fn text(self) -> Text { "line {@line}: {@message}" }
+}
+
 data Mistake { message: Text }
 
 pub fn parse(text: Str) -> Diary {

@@ -1,0 +1,90 @@
+// These run the real main, and the real Python, on a simulated machine.
+import server/scenarios { CommandResult, run_command, write_file }
+
+const three_weeks = """
+  material satin cm
+  trimming white each
+  trimming gold each
+
+  design first
+    part skirt
+      permanent step cut: 100 satin
+      step plumes: 6 white
+      step hem
+  design golden
+    part skirt
+      permanent step cut: 100 satin
+      step plumes: 6 gold
+      step hem
+  design short
+    part skirt
+      permanent step cut: 80 satin
+
+  week 1
+  order M 10
+  receive 900 satin, 40 white
+  approve first
+  work skirt M 1-8 cut
+  work skirt M 1-5 plumes
+  work skirt M 1-2 hem
+
+  week 2
+  approve golden
+
+  week 3
+  receive 12 gold
+  undo skirt M 1-2 hem
+  undo skirt M 1-5 plumes damaged 4 white
+  work skirt M 1 plumes hem
+
+  """
+
+// Runs the command on those weeks, with more lines from line 35 on.
+fn run_on(arguments: Str, more_lines: Str = "") -> CommandResult {
+  var outcome = CommandResult {}
+  scenarios.run(main, autostart: false, () => {
+    write_file("diary", three_weeks + more_lines)
+    outcome = run_command(arguments)
+  })
+
+  outcome
+}
+
+test "an approval leaves the trimmings out of stock" with scenarios {
+  expect run_on("stock diary --week 2") == CommandResult {
+    stdout: """
+      Material  Unit  Received  Issued  Salvaged  On hand  Needed  Short  To salvage
+      satin     cm         900     800         0      100     200    100           0
+      white     each        40      30         0       10       0      0          30
+      gold      each         0       0         0        0      60     60           0
+
+      """,
+  }
+}
+
+test "a recorded removal returns the sound trimmings to stock" with scenarios {
+  expect run_on("stock diary") == CommandResult {
+    stdout: """
+      Material  Unit  Received  Issued  Salvaged  On hand  Needed  Short  To salvage
+      satin     cm         900     800         0      100     200    100           0
+      white     each        40      30        26       36       0      0           0
+      gold      each        12       6         0        6      54     48           0
+
+      """,
+  }
+}
+
+test "a line that can't have happened stops the report" with scenarios {
+  (line, message) = each(
+    ("undo skirt M 1-5 plumes", "skirt M 1 has nothing to undo"),
+    ("work skirt M 2-3 plumes", "this takes 12 gold, but the store has 6"),
+    ("work skirt M 9-11 cut", "skirt M 11 hasn't been ordered"),
+    ("order M", "expected order SIZE OUTFITS"),
+  )
+  expect run_on("stock diary", line)
+    == CommandResult { exit_code: 1, stderr: "costumes: line 35: {message}\n" }
+}
+
+test "a missing diary or a wrong option exits with 2" with scenarios {
+  expect run_on(each("stock missing", "stock diary --week 0")).exit_code == 2
+}
