@@ -2,13 +2,16 @@
 //
 // Follows a workshop's diary from its start, and prints a report. It changes no file.
 import cli
+import error
 import io
 import system
-import ./diary { BadLine }
+import unicode
+import ./diary { Diary }
 import ./materials { Quantity }
 import ./reports
 import ./season { Season }
 import ./store { Store }
+import ./workshop { Workshop }
 
 // These are the only ways that stock goes out or comes back, so their claims cover the program.
 claim never uses Store.issue except [Store.draw]
@@ -21,13 +24,19 @@ data Options {
 }
 
 type Command =
-  | stock(diary: cli.File)  // show the materials store and its shortages
+  | rework(diary: cli.File, WhatIf)  // list the pieces that revisions have sent back
+  | stock(diary: cli.File, WhatIf)   // show the materials store and its shortages
+
+data WhatIf {
+  if_approved: Text?,  // answer as if DESIGN had just been approved
+}
 
 Options is cli.Cli { week as "--week N", command as "COMMAND" }
+WhatIf is cli.Cli { if_approved as "--if-approved DESIGN" }
 
 fn Command.diary_file(self) -> cli.File {
   match self {
-    :stock(file) => file
+    :rework(file, _) | :stock(file, _) => file
   }
 }
 
@@ -35,11 +44,21 @@ fn report(options: Options, text: Str) -> Text {
   book = diary.parse(text)
   weeks = book.weeks.filter(week => week.number <= (options.week else week.number))
   match options.command {
-    :stock(_) => {
+    :rework(_, what_if) => reports.rework(what_if.applied_to(season.follow(weeks).floor, book))
+    :stock(_, what_if) => {
       so_far = season.follow(weeks)
-      reports.stock(book.materials.values(), so_far.floor, so_far.store)
+      reports.stock(book.materials.values(), what_if.applied_to(so_far.floor, book), so_far.store)
     }
   }
+}
+
+fn WhatIf.applied_to(self, take floor: Workshop, book: Diary) -> Workshop {
+  name = @if_approved else return floor
+  floor.approve(
+    book.designs.get(unicode.nfc(name))
+      else fail error.other("the diary has no design named {name}")
+  )
+  floor
 }
 
 fn complain(exit_code: u8, message: Str) -> u8 {

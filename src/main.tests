@@ -88,3 +88,31 @@ test "a line that can't have happened stops the report" with scenarios {
 test "a missing diary or a wrong option exits with 2" with scenarios {
   expect run_on(each("stock missing", "stock diary --week 0")).exit_code == 2
 }
+
+test "the rework list leaves out the pieces that haven't reached the change" with scenarios {
+  expect run_on("rework diary --week 1").stdout
+    == "Started pieces: 8 to continue, 0 to rework, 0 to give up.\n"
+  expect run_on("rework diary --week 2").stdout == """
+    Started pieces: 3 to continue, 5 to rework, 0 to give up.
+
+    Part   Size  Numbers  Fate    What to do             To salvage
+    skirt  M     1-2      rework  undo hem, undo plumes  12 white
+    skirt  M     3-5      rework  undo plumes            18 white
+
+    """
+}
+
+test "a draft can be tried before it's approved" with scenarios {
+  expect run_on("rework diary --if-approved short").stdout == """
+    Started pieces: 0 to continue, 0 to rework, 8 to give up.
+
+    Part   Size  Numbers  Fate     What to do                      To salvage
+    skirt  M     1        give up  undo hem, undo plumes, discard  6 gold
+    skirt  M     2-8      give up  discard
+
+    """
+  expect run_on("stock diary --if-approved short").stdout.lines()[1].words().list()
+    == ["satin", "cm", "900", "800", "0", "100", "800", "700", "0"]
+  expect run_on("rework diary --if-approved long")
+    == CommandResult { exit_code: 1, stderr: "costumes: the diary has no design named long\n" }
+}

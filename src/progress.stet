@@ -104,3 +104,8 @@ fn usable_steps(floor: Workshop, ticket: Ticket) -> Int {
   verdict = floor.verdict(ticket)
   if verdict.fate is :give_up { 0 } else { verdict.kept }
 }
+
+// Counts the started pieces that have this fate.
+pub fn pieces_to(floor: Workshop, fate: Fate) -> Int {
+  floor.pieces.count((ticket, done) => not done.is_empty() and floor.verdict(ticket).fate == fate)
+}

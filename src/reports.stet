@@ -1,9 +1,9 @@
 // Lays the figures out as tables.
 import unicode
 import ./materials { Material }
-import ./progress
+import ./progress { Job }
 import ./store { Store }
-import ./workshop { Workshop }
+import ./workshop { Batch, Workshop }
 
 pub fn stock(catalog: [Material], floor: Workshop, store: Store) -> Text {
   needed = progress.still_needed(floor)
@@ -25,4 +25,27 @@ pub fn stock(catalog: [Material], floor: Workshop, store: Store) -> Text {
   }
 
   unicode.format_table(rows, [:left, :left] + List.filled(7, unicode.Align.right))
+}
+
+pub fn rework(floor: Workshop) -> Text {
+  summary = "Started pieces: {progress.pieces_to(floor, :carry_on)} to continue, "
+    + "{progress.pieces_to(floor, :rework)} to rework, "
+    + "{progress.pieces_to(floor, :give_up)} to give up.\n"
+
+  jobs = progress.rework_list(floor)
+  if jobs.is_empty() { return summary }
+
+  header: List<Text> = ["Part", "Size", "Numbers", "Fate", "What to do", "To salvage"]
+  summary + "\n" + unicode.format_table([header] + jobs.map(job_row), [])
+}
+
+fn job_row(job: Job) -> List<Text> {
+  Batch { part, size, first, last } = job.batch
+  numbers = if first == last { "{first}" } else { "{first}-{last}" }
+
+  var actions = job.undo.map(step => "undo {step.name}")
+  if job.fate is :give_up { actions.push("discard") }
+  salvage = materials.total(job.trimmings()).map((name, quantity) => "{quantity} {name}")
+
+  [part, size, numbers, job.fate.name.replace("_", " "), actions.join(", "), salvage.join(", ")]
 }
