@@ -38,10 +38,8 @@ spec fn matching_pieces(floor: Workshop, part: Str, size: Str, card: [Step]) -> 
 // A line of the rework list. `undo` is in the order that the steps come off.
 pub data Job { batch: Batch, fate: Fate, undo: List<Step> }
 
-pub fn Job.pieces(self) -> Int { @batch.last - @batch.first + 1 }
-
 pub fn Job.trimmings(self) -> List<Amount> {
-  materials.times(@undo.flat_map(step => step.trimmings()), @pieces())
+  materials.times(@undo.flat_map(step => step.trimmings()), @batch.pieces())
 }
 
 // Consecutive pieces that need the same work share a job.

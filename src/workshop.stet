@@ -8,6 +8,8 @@ pub data Ticket { part: Text, size: Text, number: Quantity }
 
 pub data Batch { part: Text, size: Text, first: Quantity, last: Quantity } where first <= last
 
+pub fn Batch.pieces(self) -> Int { @last - @first + 1 }
+
 fn Batch.ticket(self, number: Quantity) -> Ticket { Ticket { part: @part, size: @size, number } }
 
 pub type Reason =

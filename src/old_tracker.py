@@ -1,0 +1,56 @@
+"""The Python side of old_tracker.stet."""
+from stet import TooLarge_
+from tracker.board import Board
+from tracker.line import Stage
+
+LARGEST_INT = 2**63 - 1
+
+
+def stage_of(step):
+    return Stage(
+        step.name,
+        materials={each.material.name: each.quantity for each in step.amounts},
+        trimmings={each.material.name: each.quantity for each in step.amounts if each.material.is_trimming},
+    )
+
+
+class OldTracker:
+    def __init__(self):
+        self.board = Board()
+
+    @staticmethod
+    def open():
+        return OldTracker()
+
+    def order(self, size, outfits):
+        self.board.order(size, outfits)
+
+    def receive(self, totals):
+        self.board.store.receive(totals)
+
+    def approve(self, card):
+        self.board.approve(card.part, [stage_of(step) for step in card.steps])
+
+    def work(self, part, size, step, pieces):
+        self.board.work(part, size, step, pieces)
+
+    def undo(self, part, size, step, pieces):
+        self.board.line(part, size).undo(step, pieces)
+
+    def discard(self, part, size, steps):
+        self.board.line(part, size).discard(steps)
+
+    def at_each_stage(self, part, size):
+        return list(self.board.line(part, size).at_each_stage().items())
+
+    def complete_outfits(self, size):
+        return self.board.complete_outfits(size)
+
+    def sent_back(self, part, size):
+        return self.board.line(part, size).sent_back
+
+    def shortages(self):
+        short = self.board.shortages()
+        if any(quantity > LARGEST_INT for quantity in short.values()):
+            raise TooLarge_()
+        return short

@@ -1,0 +1,39 @@
+// Follows the diary the old way, with the whole of tracker/ and a store of its own.
+// old_tracker.py answers the port.
+import ./design { Card }
+import ./diary { Event }
+import ./materials { TooLarge, Totals }
+import ./season { Discarded }
+import ./store { Count }
+
+pub foreign type OldTracker
+
+pub port OldTrackers {
+  OldTracker.open() -> OldTracker
+  OldTracker.order(edit self, size: Str, outfits: Int)
+  OldTracker.receive(edit self, totals: Totals)
+  OldTracker.approve(edit self, card: Card)
+  OldTracker.work(edit self, part: Str, size: Str, step: Str, pieces: Int)
+  OldTracker.undo(edit self, part: Str, size: Str, step: Str, pieces: Int)
+  OldTracker.discard(edit self, part: Str, size: Str, steps: [Text])
+
+  OldTracker.at_each_stage(self, part: Str, size: Str) readonly -> List<(Text, Count)>
+  OldTracker.complete_outfits(self, size: Str) readonly -> Count
+  OldTracker.sent_back(self, part: Str, size: Str) readonly -> Count
+  OldTracker.shortages(self) readonly -> Totals fails TooLarge
+}
+
+// The old tracker checks nothing, so give it only events that a Season has accepted. It has no
+// piece numbers either, so it has to be told which steps were on the pieces that were discarded.
+pub fn OldTracker.record(edit self, event: Event, discarded: Discarded) {
+  match event {
+    :order(size, outfits) => @order(size, outfits)
+    :receive(amounts) => @receive(materials.total(amounts))
+    :approve(approved) => for card in approved.cards { @approve(card) }
+    :work(batch, steps) => for step in steps { @work(batch.part, batch.size, step, batch.pieces()) }
+    :undo(batch, step, _) => @undo(batch.part, batch.size, step, batch.pieces())
+    :discard(batch) => for done in discarded {
+      @discard(batch.part, batch.size, done.map(step => step.name))
+    }
+  }
+}

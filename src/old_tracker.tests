@@ -1,0 +1,51 @@
+// These pin down what the real Python tracker does, faults included.
+import ./design { Step }
+import ./samples { cut, design_of, gold_plumes, satin, sew, skirts, stones, trimming, white_plumes }
+
+// Ten skirts are ordered. Two are finished, three more have their stones, and three more are cut.
+fn halfway() -> OldTracker {
+  var tracker = OldTracker.open()
+  events: List<Event> = [
+    :order("M", 10),
+    :receive([satin(1050), trimming("stone", 100), trimming("white", 60)]),
+    :approve(design_of("skirt", [cut, stones, white_plumes])),
+    :work(skirts(1, 2), ["cut", "stones", "plumes"]),
+    :work(skirts(3, 5), ["cut", "stones"]),
+    :work(skirts(6, 8), ["cut"]),
+  ]
+  for event in events { tracker.record(event, []) }
+  tracker
+}
+
+fn OldTracker.revise(edit self, steps: [Step]) { @record(:approve(design_of("skirt", steps)), []) }
+
+test "it counts the pieces at each stage, the outfits and the shortages" {
+  tracker = halfway()
+  expect tracker.at_each_stage("skirt", "M") == [("cut", 3), ("stones", 3), ("plumes", 2)]
+  expect tracker.complete_outfits("M") == 2
+  expect tracker.shortages() == Map.of_pairs([("stone", 100)])
+}
+
+test "removals and discards come off its counts" {
+  var tracker = halfway()
+  tracker.record(:undo(skirts(1, 1), "plumes", []), [])
+  tracker.record(:discard(skirts(5, 6)), [[cut, stones], [cut]])
+  expect tracker.at_each_stage("skirt", "M") == [("cut", 2), ("stones", 3), ("plumes", 1)]
+}
+
+test "a revision sends back all that's half made, and still counts the finished outfits" {
+  var tracker = halfway()
+  tracker.revise([cut, stones, gold_plumes])
+  expect tracker.sent_back("skirt", "M") == 6 and tracker.complete_outfits("M") == 2
+
+  tracker.record(:work(skirts(3, 4), ["plumes"]), [])
+  expect tracker.sent_back("skirt", "M") == 4
+}
+
+test "each revision books the same trimmings in, before any has come off" {
+  var tracker = halfway()
+  tracker.revise([cut, stones, gold_plumes])
+  expect tracker.shortages()["stone"] == 160 - 60
+  tracker.revise([cut, sew, stones, gold_plumes])
+  expect tracker.shortages()["stone"] == 160 - 120
+}
