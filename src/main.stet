@@ -6,6 +6,7 @@ import error
 import io
 import system
 import unicode
+import ./comparison { Both }
 import ./diary { Diary }
 import ./materials { Quantity }
 import ./reports
@@ -26,6 +27,8 @@ data Options {
 type Command =
   | rework(diary: cli.File, WhatIf)  // list the pieces that revisions have sent back
   | stock(diary: cli.File, WhatIf)   // show the materials store and its shortages
+  | compare(diary: cli.File)         // set the old tracker's answers beside the new, week by week
+  | stages(diary: cli.File)          // show the old tracker's count of the pieces at each stage
 
 data WhatIf {
   if_approved: Text?,  // answer as if DESIGN had just been approved
@@ -36,18 +39,25 @@ WhatIf is cli.Cli { if_approved as "--if-approved DESIGN" }
 
 fn Command.diary_file(self) -> cli.File {
   match self {
-    :rework(file, _) | :stock(file, _) => file
+    :rework(file, _) | :stock(file, _) | :compare(file) | :stages(file) => file
   }
 }
 
 fn report(options: Options, text: Str) -> Text {
   book = diary.parse(text)
   weeks = book.weeks.filter(week => week.number <= (options.week else week.number))
+  catalog = book.materials.values()
   match options.command {
     :rework(_, what_if) => reports.rework(what_if.applied_to(season.follow(weeks).floor, book))
     :stock(_, what_if) => {
       so_far = season.follow(weeks)
-      reports.stock(book.materials.values(), what_if.applied_to(so_far.floor, book), so_far.store)
+      reports.stock(catalog, what_if.applied_to(so_far.floor, book), so_far.store)
+    }
+    :compare(_) => comparison.week_by_week(catalog, weeks).map(reports.side_by_side).join("\n")
+    :stages(_) => {
+      var both = Both.new()
+      for week in weeks { both.follow(week) }
+      reports.stages(both)
     }
   }
 }

@@ -116,3 +116,30 @@ test "a draft can be tried before it's approved" with scenarios {
   expect run_on("rework diary --if-approved long")
     == CommandResult { exit_code: 1, stderr: "costumes: the diary has no design named long\n" }
 }
+
+test "the trackers agree until the design changes" with scenarios {
+  expect run_on("compare diary --week 2").stdout == """
+    Week 1: approved first
+                                    Old  New  Difference
+    Complete outfits  M               2    2
+    Sent back         none
+    Shortages         satin (cm)    100  100
+                      white (each)   20   20
+
+    Week 2: approved golden
+                                   Old  New  Difference
+    Complete outfits  M              2    0          -2
+    Sent back         skirt M        6    5          -1
+    Shortages         satin (cm)   700  100        -600
+                      gold (each)   48   60         +12
+
+    """
+}
+
+test "the old tracker's stage counts are shown" with scenarios {
+  expect run_on("stages diary --week 1").stdout == """
+    Part   Size  Pieces at each stage
+    skirt  M     3 cut, 3 plumes, 2 hem
+
+    """
+}

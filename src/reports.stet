@@ -1,5 +1,6 @@
 // Lays the figures out as tables.
 import unicode
+import ./comparison { Both, Comparison, Row }
 import ./materials { Material }
 import ./progress { Job }
 import ./store { Store }
@@ -48,4 +49,52 @@ fn job_row(job: Job) -> List<Text> {
   salvage = materials.total(job.trimmings()).map((name, quantity) => "{quantity} {name}")
 
   [part, size, numbers, job.fate.name.replace("_", " "), actions.join(", "), salvage.join(", ")]
+}
+
+pub fn side_by_side(compared: Comparison) -> Text {
+  var title = "Week {compared.week}"
+  if not compared.approved.is_empty() { title += ": approved {compared.approved.join(", ")}" }
+
+  header: List<Text> = ["", "", "Old", "New", "Difference"]
+  rows = [header]
+    + section("Complete outfits", compared.outfits)
+    + section("Sent back", compared.sent_back)
+    + section("Shortages", compared.shortages)
+
+  "{title}\n{unicode.format_table(rows, [:left, :left, :right, :right, :right])}"
+}
+
+fn section(heading: Str, rows: [Row]) -> List<List<Text>> {
+  if rows.is_empty() { return [[heading, "none"]] }
+
+  var lines = List<List<Text>>()
+  for index, row in rows {
+    var cells: List<Text> = [
+      if index == 0 { heading } else { "" },
+      row.label,
+      "{row.by_old}",
+      "{row.by_new}",
+    ]
+    difference = row.by_new - row.by_old
+    if difference != 0 {
+      cells.push(if difference > 0 { "+{difference}" } else { "{difference}" })
+    }
+
+    lines.push(cells)
+  }
+
+  lines
+}
+
+pub fn stages(both: Both) -> Text {
+  var rows: List<List<Text>> = [["Part", "Size", "Pieces at each stage"]]
+  for part, card in both.season.floor.cards {
+    if card.is_empty() { continue }
+    for size, _ in both.season.floor.orders {
+      counts = both.tracker.at_each_stage(part, size).map(((stage, pieces)) => "{pieces} {stage}")
+      rows.push([part, size, counts.join(", ")])
+    }
+  }
+
+  unicode.format_table(rows, [])
 }
