@@ -1,0 +1,41 @@
+#!/usr/bin/env python3
+"""Runs each command of the built program on 20,000 outfits, which is several whole parades."""
+import os
+import subprocess
+
+SIZES = ["P", "M", "G", "GG"]
+PARTS = ["skirt", "top", "hat"]
+OUTFITS = 5000
+
+
+def design(name, plume):
+    lines = [f"design {name}"]
+    for part in PARTS:
+        lines += [f"part {part}", "permanent step cut: 100 satin", "step sew", f"step plumes: 6 {plume}"]
+    return lines
+
+
+def rows(command):
+    output = subprocess.check_output([os.environ["PROGRAM"], command, "diary"], text=True)
+    return [" ".join(line.split()) for line in output.splitlines()]
+
+
+racks = [f"{part} {size}" for part in PARTS for size in SIZES]
+diary = ["material satin cm", "trimming white each", "trimming gold each"]
+diary += design("first", "white") + design("golden", "gold")
+diary += ["week 1", "approve first", "receive 6000000 satin, 360000 white"]
+diary += [f"order {size} {OUTFITS}" for size in SIZES]
+diary += [f"work {rack} 1-{OUTFITS} cut sew plumes" for rack in racks]
+diary += ["week 2", "approve golden"]
+
+# Every other piece is undone, which makes the rework list as long as it can be.
+diary += [f"undo {rack} {number} plumes" for rack in racks for number in range(1, OUTFITS, 2)]
+with open("diary", "w") as file:
+    file.write("\n".join(diary))
+
+rework = rows("rework")
+assert rework[0] == "Started pieces: 30000 to continue, 30000 to rework, 0 to give up."
+assert len(rework) == 3 + 30000
+assert "white each 360000 360000 180000 180000 0 0 180000" in rows("stock")
+assert "Sent back skirt P 0 2500 +2500" in rows("compare")
+assert "hat GG 0 cut, 2500 sew, 2500 plumes" in rows("stages")
