@@ -13,3 +13,18 @@
 4. Nobody undoes more than a revision needs, and no piece is given up while it could be reworked.
 5. Nobody sews on to a piece that's waiting to be undone, or is told to undo a permanent step.
 6. The store never gives out what it doesn't have.
+
+## Other rules
+- A step has changed if its name, pattern, materials, permanence or place in the order has. The order in which its materials are listed doesn't count.
+- A piece matches a design by its steps, whichever revision it was made under. So approving an earlier design again takes the pieces that still match it off the rework list.
+- A new last step sends nothing back, but finished pieces aren't complete until they have it.
+- Finished pieces of one size go together whatever their numbers.
+- Work follows the design that's approved at its line, so work to an earlier design has to be written above the approval.
+- `undo` is refused unless the rework list has that step next, which catches a removal that's written twice. A botched piece can be discarded at any time, and whatever is on it is lost.
+- A piece that's given up is undone only as far as its deepest trimming that can be reached. It stays on the list until it's discarded or has no steps left.
+- Every started piece of a dropped part is given up.
+- An order can only grow. To lower one, correct its line.
+- A shortage is measured against finishing the whole order.
+- The first line that can't have happened stops the command, with its number and no report. Weeks after `--week` have to be readable, but aren't followed.
+- The old tracker has no piece numbers, so rework lists are compared by their counts for each part and size.
+- Names are case-sensitive.

@@ -1,3 +1,79 @@
 # Costumes Changed Halfway
 
-Decides which half-made carnival costumes can continue after a design changes, which need rework, and which can only give up their trimmings.
+A carnival workshop sews hundreds of matching costumes while the designer is still changing them. This command reads the workshop's diary, and decides which half-made pieces can **continue**, which need **rework**, and which can only **give up** their trimmings.
+
+It takes that job over from the workshop's old Python tracker, in tracker/, and goes on using that tracker's materials store.
+
+## Running it
+Build it with `stet build`, which needs Python 3.11 or later and a C compiler. Then:
+
+    tmp/main rework examples/araras.diary --week 3
+    tmp/main stock examples/araras.diary --week 3
+    tmp/main compare examples/araras.diary
+    tmp/main stages examples/araras.diary --week 1
+    tmp/main rework examples/araras.diary --if-approved mais-brilho
+
+| Command | Prints |
+|-|-|
+| `rework` | The pieces that are sent back, the steps to undo, in order, and what that would salvage |
+| `stock` | Each material's stock, what finishing the order needs, what's short, and what's still to come off |
+| `compare` | Both trackers' complete outfits by size, rework lists and shortages, for each week |
+| `stages` | The old tracker's count of the pieces at each stage |
+
+`--week N` stops at the end of that week. With `--if-approved DESIGN`, `rework` and `stock` show what a draft would cost. The first example prints:
+
+    Started pieces: 370 to continue, 150 to rework, 100 to give up.
+
+    Part      Size  Numbers  Fate     What to do                To salvage
+    saia      P     1-50     rework   undo barra, undo bordado  10000 galão
+    saia      M     1-40     rework   undo barra, undo bordado  8000 galão
+    saia      M     41-70    rework   undo bordado              6000 galão
+    cocar     M     1-30     rework   undo plumas               240 pluma-azul
+    costeiro  P     1-40     give up  undo plumas, discard      800 pluma-azul
+    costeiro  P     41-60    give up  discard
+    costeiro  M     1-25     give up  undo plumas, discard      500 pluma-azul
+    costeiro  M     26-40    give up  discard
+
+It exits with 1 if the diary has a mistake or lacks the named design, with 2 for a wrong option or a file that can't be read, and with 3 if output was lost. It changes no file.
+
+## The diary
+The diary is UTF-8 text, in the order that things happened. `#` begins a comment, a name is one word, and indenting is optional. Materials and designs can be written anywhere before their first use.
+
+| Line | Meaning |
+|-|-|
+| `material cetim cm` | A material and its unit. Quantities are whole numbers, so choose a small unit. |
+| `trimming pluma un` | A material that can be salvaged |
+| `design asas` | Begins a design or a revision, which lists just the parts that it sets |
+| `part saia` | Begins that part's steps, all of them and in order |
+| `step bordado ondas: 200 galão, 5 linha` | A step, any words for its pattern, and any materials that one piece takes |
+| `permanent step corte: 150 cetim` | A step that can't be undone, and that seals the ones beneath it |
+| `drop capa` | The design takes this part out of the outfit |
+| `week 3` | Begins a week. The lines below have to be in one. |
+| `order M 140` | Adds to a size's order. Each part's pieces in that size are numbered from 1 up to it. |
+| `receive 900 cetim, 40 pluma` | A delivery |
+| `approve asas` | Puts a design in force. Until then it's a draft, and changes nothing. |
+| `work saia M 1-40 corte costura` | These pieces had these steps done |
+| `undo saia M 1-40 plumas damaged 7 pluma` | This step came off. Its trimmings return to stock, less any that were damaged in the whole batch. |
+| `discard saia M 7` | These pieces were thrown away, and their numbers are free for replacements |
+
+## Why the trackers differ
+They agree until a design changes. The old one only keeps tallies, and can't tell one piece from another.
+
+| After a revision | The old tracker | The command |
+|-|-|-|
+| Complete outfits | Still counts finished pieces of the earlier design | Counts only the approved design |
+| Sent back | Every half-made piece of the part, and no finished one | Just the pieces that have reached the changed step |
+| Trimmings | Books those on half-made pieces back in at each approval | Books them in when their removal is recorded |
+| Shortages | Budgets each piece that it sent back as a new one | Budgets the steps to be done again, and replacements |
+
+## What's proved, and what's tested
+Proved, for any state of the workshop:
+- A size's complete outfits are as many as its scarcest part has pieces in that size with exactly the approved steps.
+- A revision doesn't change the verdict on a piece that hasn't reached the changed step.
+- A verdict of rework goes back to the first changed step and no further. No verdict undoes a permanent step, or gives up a wanted piece that undoing could save.
+- No step is recorded on a piece that doesn't match the approved design, and none comes off unless its verdict says so.
+- The store is told to take trimmings back only for a recorded removal, and once for each. It's given just what came off the pieces, less the damage.
+
+Checked on every call: no material is issued until the Python store has said that it has enough.
+
+Only tested: all of the Python, including the store's arithmetic; reading the diary; putting an approved design in force; grouping verdicts into the rework list; what work takes from the store; shortages; the comparison; and printing. Random diaries are checked against a plain model of the workshop.
