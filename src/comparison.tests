@@ -95,10 +95,7 @@ fn Model.act(edit self, edit rng: random.Rng) -> (Text, Bool) {
       @approved[part] = cards[index]
       ("approve {part}{index}", true)
     }
-    1 => {
-      @pieces[(part, size, first)] = ""
-      ("discard {part} {size} {first}", piece != "")
-    }
+    1 => ("discard {part} {size} {first}", @pieces.swap_remove((part, size, first)) is not none)
     2..=4 => {
       name = stocked[rng.below(stocked.size)]
       @stock[name] += 12

@@ -53,7 +53,7 @@ pub TooManyDamaged is Shown {
 pub type Workshop {
   pub readonly orders: Map<Text, Quantity>,   // Outfits, by size.
   pub readonly cards: Map<Text, List<Step>>,  // The approved steps, by part.
-  // A piece that hasn't been started may be left out.
+  // A piece that hasn't been started is left out.
   pub readonly pieces: Map<Ticket, List<Step>>,
 }
 
@@ -182,8 +182,7 @@ pub fn Workshop.discard(edit self, batch: Batch) -> List<List<Step>> {
   var discarded = List<List<Step>>()
   for number in batch.first..=batch.last {
     ticket = batch.ticket(number)
-    done = @pieces.swap_remove(ticket) else []
-    if done.is_empty() { fail Refusal { ticket, reason: :not_started } }
+    done = @pieces.swap_remove(ticket) else fail Refusal { ticket, reason: :not_started }
     discarded.push(done)
   }
 

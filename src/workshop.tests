@@ -78,3 +78,13 @@ test "a discarded piece's number is free for a new one" {
   expect floor.discard(skirts(7, 7)) fails Refusal { reason: :not_started, .. }
   expect floor.work(skirts(6, 7), "cut") == Map.of_pairs([("satin", 200)])
 }
+
+test "a piece that was nothing but trimmings can be discarded once they're off" {
+  var floor = Workshop.new()
+  floor.order("M", 1)
+  floor.approve(design_of("skirt", [white_plumes]))
+  _ = floor.work(skirts(1, 1), "plumes")
+  floor.approve(design_of("skirt", []))
+  _ = floor.undo(skirts(1, 1), "plumes", [])
+  expect floor.discard(skirts(1, 1)).size == 1
+}
