@@ -76,4 +76,4 @@ Proved, for any state of the workshop:
 
 Checked on every call: no material is issued until the Python store has said that it has enough.
 
-Only tested: all of the Python, including the store's arithmetic; reading the diary; putting an approved design in force; grouping verdicts into the rework list; what work takes from the store; shortages; the comparison; and printing. Random diaries are checked against a plain model of the workshop.
+Only tested: all of the Python, including the store's arithmetic; reading the diary; putting an approved design in force; telling a step's trimmings from its other materials; grouping verdicts into the rework list; what work takes from the store; shortages; the comparison; and printing. Random diaries are checked against a plain model of the workshop.
