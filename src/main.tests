@@ -1,5 +1,5 @@
 // These run the real main, and the real Python, on a simulated machine.
-import server/scenarios { CommandResult, run_command, write_file }
+import server/scenarios { CommandResult, run_command, start_command, write_file }
 
 const three_weeks = """
   material satin cm
@@ -89,6 +89,27 @@ test "a missing diary or a wrong option exits with 2" with scenarios {
   expect run_on(each("stock missing", "stock diary --week 0")).exit_code == 2
 }
 
+test "lost output exits with 3" with scenarios {
+  scenarios.run(main, autostart: false, () => {
+    write_file("diary", three_weeks)
+    command = start_command("stock diary")
+    command.close_output()
+    expect command.wait_for_exit(5s) == 3
+    expect command.stderr().starts_with("costumes: the output is incomplete: ")
+  })
+}
+
+test "the weeks after --week are read, but aren't followed" with scenarios {
+  command = each("rework", "stock", "compare", "stages")
+  impossible = "week 4\nundo skirt M 1-5 plumes"
+  expect run_on("{command} diary --week 3", impossible)
+    == CommandResult { stdout: run_on("{command} diary").stdout }
+  expect run_on("{command} diary --week 4", impossible)
+    == CommandResult { exit_code: 1, stderr: "costumes: line 36: skirt M 1 has nothing to undo\n" }
+  expect run_on("{command} diary --week 3", "week 4\norder M")
+    == CommandResult { exit_code: 1, stderr: "costumes: line 36: expected order SIZE OUTFITS\n" }
+}
+
 test "the rework list leaves out the pieces that haven't reached the change" with scenarios {
   expect run_on("rework diary --week 1").stdout
     == "Started pieces: 8 to continue, 0 to rework, 0 to give up.\n"
@@ -98,6 +119,25 @@ test "the rework list leaves out the pieces that haven't reached the change" wit
     Part   Size  Numbers  Fate    What to do             To salvage
     skirt  M     1-2      rework  undo hem, undo plumes  12 white
     skirt  M     3-5      rework  undo plumes            18 white
+
+    """
+}
+
+test "a revision that only makes a step permanent sends back the pieces that have it"
+    with scenarios {
+  glued_hem = """
+    design glued
+      part skirt
+        permanent step cut: 100 satin
+        step plumes: 6 gold
+        permanent step hem
+    approve glued
+    """
+  expect run_on("rework diary", glued_hem).stdout == """
+    Started pieces: 7 to continue, 1 to rework, 0 to give up.
+
+    Part   Size  Numbers  Fate    What to do  To salvage
+    skirt  M     1        rework  undo hem
 
     """
 }

@@ -30,3 +30,10 @@ test "a permanent step seals the change and the trimmings beneath it" {
 test "a piece of a dropped part gives up its trimmings" {
   expect judge([sew, stones], []) == Verdict { fate: :give_up, kept: 1 }
 }
+
+test "a change of permanence alone is a change, and the step on the piece says if it can come off" {
+  glued = Step { ..stones, is_permanent: true }
+  expect judge([cut, stones], [cut, glued]) == Verdict { fate: :rework, kept: 1 }
+  expect judge([cut, glued], [cut, stones]) == Verdict { fate: :give_up, kept: 2 }
+  expect judge([cut], [cut, glued]) == Verdict { fate: :carry_on, kept: 1 }
+}
