@@ -1,33 +1,45 @@
 // Writes random diaries, and checks the command's answers against a plain model of the workshop.
 // The old tracker follows them too, and has to agree until the first revision.
 import random
-import ./diary { BadLine, Entry }
+import ./diary { BadLine, Entry, Event }
+import ./revision { Fate }
 
 // The model's steps are letters, and its cards and pieces are strings of them.
-table Letter | step: Str | material: Str | takes: Int | is_permanent: Bool {
-  c          | "cut"     | "satin"       | 3          | true
-  k          | "cut"     | "satin"       | 2          | true
-  s          | "sew"     | "satin"       | 1          | false
-  v          | "varnish" | "white"       | 1          | true
-  t          | "stones"  | "gold"        | 1          | false
-  w          | "plumes"  | "white"       | 2          | false
-  g          | "plumes"  | "gold"        | 2          | false
+table Letter | step: Str | pattern: Str | satin: Int | white: Int | gold: Int | is_permanent: Bool {
+  c          | "cut"     | ""           | 3          | 0          | 0         | true
+  k          | "cut"     | ""           | 2          | 0          | 0         | true
+  s          | "sew"     | ""           | 1          | 0          | 0         | false
+  z          | "sew"     | "zig zag"    | 1          | 0          | 0         | false
+  h          | "hem"     | ""           | 0          | 0          | 0         | false
+  v          | "varnish" | ""           | 0          | 1          | 0         | true
+  t          | "stones"  | ""           | 0          | 0          | 1         | false
+  p          | "stones"  | ""           | 0          | 0          | 1         | true
+  w          | "plumes"  | ""           | 0          | 2          | 0         | false
+  g          | "plumes"  | ""           | 0          | 0          | 2         | false
+  b          | "braid"   | "waves"      | 1          | 2          | 1         | false
+  f          | "braid"   | "feathers"   | 1          | 2          | 1         | false
+}
+
+fn Letter.takes(self) -> List<(Text, Int)> {
+  all: List<(Text, Int)> = [("satin", @satin), ("white", @white), ("gold", @gold)]
+  all.filter(((_, quantity)) => quantity > 0)
 }
 
 const cards: List<Text> = [
-  "csw", "csg", "cs", "cswt", "cwst", "ksw", "ctvw", "cstvg", "sw", "tw", "",
+  "csw", "csg", "cs", "cswt", "cwst", "ksw", "ctvw", "cstvg", "sw", "tw", "", "czw", "cswh", "pw",
+  "cbh", "cfh", "bw",
 ]
 
 const parts: List<Text> = ["skirt", "hat"]
-const sizes: List<Text> = ["M", "G"]
+const sizes: List<Text> = ["M", "G", "P"]
 const stocked: List<Text> = ["satin", "white", "gold"]
-const ordered = 3
 
 fn letter_at(steps: Str, at: Int) -> Letter {
   Letter.from_name(steps[at..at + 1]) else panic("a card has only Letters")
 }
 
 type Model {
+  ordered: Map<Text, Int> = Map.of_pairs([("M", 3), ("G", 3)]),
   approved: Map<Text, Text> = Map.of(parts, part => (part, "csw")),
   pieces: Map<(Text, Text, Int), Text> = Map(),
   stock: Map<Text, Int> = Map.of(stocked, name => (name, 0)),
@@ -47,24 +59,27 @@ fn unpick(piece: Str, card: Str) -> (Bool, List<Letter>) {
     off.push(letter_at(piece, left - 1))
   }
 
-  while off.last() is some(step) and step.material == "satin" { _ = off.pop() }
+  while off.last() is some(step) and step.white + step.gold == 0 { _ = off.pop() }
   (false, off)
 }
 
 data Slip { part: Text, size: Text, first: Int, last: Int }
 
-fn Model.work(edit self, slip: Slip, step: Str) -> Bool {
+fn Model.work(edit self, slip: Slip, steps: [Text]) -> Bool {
+  if slip.last > @ordered[slip.size] { return false }
   card = @approved[slip.part]
   for number in slip.first..=slip.last {
-    piece = @piece(slip.part, slip.size, number)
-    if piece == card or not card.starts_with(piece) { return false }
-    next = letter_at(card, piece.size)
-    if next.step != step or @stock[next.material] < next.takes { return false }
-    @stock[next.material] -= next.takes
-    @pieces[(slip.part, slip.size, number)] = piece + next.name
+    for step in steps {
+      piece = @piece(slip.part, slip.size, number)
+      if piece == card or not card.starts_with(piece) { return false }
+      next = letter_at(card, piece.size)
+      if next.step != step { return false }
+      for (name, quantity) in next.takes() { @stock[name] -= quantity }
+      @pieces[(slip.part, slip.size, number)] = piece + next.name
+    }
   }
 
-  true
+  @stock.all((_, on_hand) => on_hand >= 0)
 }
 
 fn Model.undo(edit self, slip: Slip, step: Str, damaged_white: Int) -> Bool {
@@ -73,7 +88,8 @@ fn Model.undo(edit self, slip: Slip, step: Str, damaged_white: Int) -> Bool {
     piece = @piece(slip.part, slip.size, number)
     top = unpick(piece, @approved[slip.part]).1.first() else return false
     if top.step != step { return false }
-    if top.material != "satin" { @stock[top.material] += top.takes }
+    @stock["white"] += top.white
+    @stock["gold"] += top.gold
     @pieces[(slip.part, slip.size, number)] = piece[..piece.size - 1]
   }
 
@@ -81,53 +97,81 @@ fn Model.undo(edit self, slip: Slip, step: Str, damaged_white: Int) -> Bool {
   @stock["white"] >= white_before
 }
 
-// Returns a random line, and whether it can have happened.
-fn Model.act(edit self, edit rng: random.Rng) -> (Text, Bool) {
-  (part, size) = (parts[rng.below(2)], sizes[rng.below(2)])
-  first = 1 + rng.below(ordered)
-  slip = Slip { part, size, first, last: first + rng.below(ordered - first + 1) }
-  batch = "{part} {size} {first}-{slip.last}"
-  (piece, card) = (@piece(part, size, first), @approved[part])
+fn Model.discard(edit self, slip: Slip) -> Bool {
+  for number in slip.first..=slip.last {
+    if @pieces.swap_remove((slip.part, slip.size, number)) is none { return false }
+  }
 
-  match rng.below(20) {
-    0 => {
-      index = rng.below(cards.size)
-      @approved[part] = cards[index]
-      ("approve {part}{index}", true)
+  true
+}
+
+// Now and then it runs past the order.
+fn Model.random_slip(self, edit rng: random.Rng) -> Slip {
+  size = @ordered.keys()[rng.below(@ordered.size)]
+  highest = @ordered[size] + Int(rng.below(8) == 0)
+  first = 1 + rng.below(highest)
+  Slip { part: parts[rng.below(2)], size, first, last: first + rng.below(highest - first + 1) }
+}
+
+// Returns the lines of a random entry, and whether it can have happened.
+fn Model.act(edit self, edit rng: random.Rng) -> (Text, Bool) {
+  slip = @random_slip(edit rng)
+  batch = "{slip.part} {slip.size} {slip.first}-{slip.last}"
+  (piece, card) = (@piece(slip.part, slip.size, slip.first), @approved[slip.part])
+
+  match rng.below(40) {
+    0..=1 => {
+      revised = if rng.below(3) == 0 { parts } else { [slip.part] }
+      for part in revised { @approved[part] = cards[rng.below(cards.size)] }
+      (@approval_lines(revised, edit rng), true)
     }
-    1 => ("discard {part} {size} {first}", @pieces.swap_remove((part, size, first)) is not none)
-    2..=4 => {
+    2 => {
+      (size, outfits) = (sizes[rng.below(sizes.size)], 1 + rng.below(2))
+      @ordered.get_or_insert(size, 0) += outfits
+      ("order {size} {outfits}", true)
+    }
+    3..=4 => ("discard {batch}", @discard(slip))
+    5..=10 => {
       name = stocked[rng.below(stocked.size)]
       @stock[name] += 12
       ("receive 12 {name}", true)
     }
-    5..=9 if piece != "" => {
+    11..=20 if piece != "" => {
       step = letter_at(piece, piece.size - 1).step
       if rng.below(4) > 0 { return ("undo {batch} {step}", @undo(slip, step, 0)) }
       ("undo {batch} {step} damaged 3 white", @undo(slip, step, 3))
     }
     else => {
-      step = if piece.size < card.size { letter_at(card, piece.size).step } else { "plumes" }
-      ("work {batch} {step}", @work(slip, step))
+      steps: List<Text> = List.filled_by([1, 1, 2, 3][rng.below(4)], ahead => {
+        at = piece.size + ahead
+        if at < card.size { letter_at(card, at).step } else { "plumes" }
+      })
+
+      ("work {batch} {steps.join(" ")}", @work(slip, steps))
     }
   }
 }
 
-fn opening_lines() -> Text {
-  var text = "material satin u\ntrimming white u\ntrimming gold u\n"
-  for part in parts {
-    for index, card in cards {
-      text += "design {part}{index}\n{if card == "" { "drop" } else { "part" }} {part}\n"
-      for at in 0..card.size {
-        letter = letter_at(card, at)
-        if letter.is_permanent { text += "permanent " }
-        text += "step {letter.step}: {letter.takes} {letter.material}\n"
-      }
+// A step's materials are listed in any order, which mustn't count as a change.
+fn Model.approval_lines(self, revised: [Text], edit rng: random.Rng) -> Text {
+  var text = "design next\n"
+  for part in revised {
+    card = @approved[part]
+    text += "{if card == "" { "drop" } else { "part" }} {part}\n"
+    for at in 0..card.size {
+      letter = letter_at(card, at)
+      var amounts = letter.takes().map(((name, quantity)) => "{quantity} {name}")
+      rng.shuffle(edit amounts)
+      if letter.is_permanent { text += "permanent " }
+      text += "step {letter.step} {letter.pattern}"
+      text += if amounts.is_empty() { "\n" } else { ": {amounts.join(", ")}\n" }
     }
   }
 
-  text + "week 1\norder M {ordered}\norder G {ordered}\napprove skirt0\napprove hat0\n"
+  text + "approve next"
 }
+
+const heading = "material satin u\ntrimming white u\ntrimming gold u\nweek 1\n"
 
 fn followed(entries: [Entry]) -> Both {
   var both = Both.new()
@@ -137,8 +181,9 @@ fn followed(entries: [Entry]) -> Both {
 
 fn expect_same(model: Model, both: Both) {
   var sent_back = List<Text>(), needed = Map.of(stocked, name => (name, 0))
+  var to_salvage = copy needed, fates = List<Fate>()
   for part, card in model.approved {
-    for size in sizes {
+    for size, ordered in model.ordered {
       for number in 1..=ordered {
         piece = model.piece(part, size, number)
         (is_usable, off) = unpick(piece, card)
@@ -146,8 +191,16 @@ fn expect_same(model: Model, both: Both) {
           sent_back.push("{part} {size} {number} {is_usable} {off.map(letter => letter.step)}")
         }
 
+        if piece != "" {
+          fates.push(
+            if not is_usable { :give_up } else if off.is_empty() { :carry_on } else { :rework }
+          )
+        }
+
+        to_salvage["white"] += off.sum(letter => letter.white)
+        to_salvage["gold"] += off.sum(letter => letter.gold)
         for at in (if is_usable { piece.size - off.size } else { 0 })..card.size {
-          needed[letter_at(card, at).material] += letter_at(card, at).takes
+          for (name, quantity) in letter_at(card, at).takes() { needed[name] += quantity }
         }
       }
     }
@@ -162,6 +215,9 @@ fn expect_same(model: Model, both: Both) {
   }
 
   expect listed == sent_back
+  for fate in Fate.all {
+    expect progress.pieces_to(both.season.floor, fate) == fates.count(each => each == fate)
+  }
 
   for row in both.outfits() {
     finished = model.approved.map((part, card) => {
@@ -174,29 +230,46 @@ fn expect_same(model: Model, both: Both) {
 
   shortages =
     both.shortages(stocked.map(name => Material { name, unit: "u", is_trimming: name != "satin" }))
+  salvage = progress.still_to_salvage(both.season.floor)
   for index, name in stocked {
+    expect (salvage.get(name) else 0) == to_salvage[name]
     expect both.season.store.look_up(name).on_hand == model.stock[name]
     expect shortages[index].by_new == max(needed[name] - model.stock[name], 0)
   }
 }
 
+fn kind_of(event: Event) -> Str {
+  match event {
+    :order(size, _) => if size == "P" { "order a new size" } else { "order more" }
+    :receive(_) => "receive"
+    :approve(approved) => if approved.cards.size > 1 { "approve two parts" } else { "approve" }
+    :work(_, steps) => if steps.size > 1 { "work several steps" } else { "work" }
+    :undo(_, _, [_, ..]) => "damage"
+    :undo(_, step, _) => if step == "braid" { "undo several materials" } else { "undo" }
+    :discard(batch) => if batch.pieces() > 1 { "discard several" } else { "discard" }
+  }
+}
+
 // Returns what came up on the way, so that the test can tell that its diaries go far enough.
 fn check_random_diary(seed: u64) -> Set<Text> {
-  opening = opening_lines()
-  book = diary.parse(opening)
-  var rng = random.new(seed), model = Model {}, entries = book.weeks[0].entries
-  var both = followed(entries), seen = Set<Text>()
+  var rng = random.new(seed), model = Model {}
+  book = diary.parse(heading + "order M 3\norder G 3\n" + model.approval_lines(parts, edit rng))
+  var entries = book.weeks[0].entries, both = followed(entries)
+  var seen = Set<Text>(), is_revised = false
   for _ in 0..200 {
     var after = model
-    (line, is_possible) = after.act(edit rng)
-    added = copy diary.parse(opening + line).weeks[0].entries.last_items(1)
+    (lines, is_possible) = after.act(edit rng)
+    added = copy diary.parse(heading + lines).weeks[0].entries
+    var twin = season.twin_of(both.season, stocked)
     if not is_possible {
-      expect season.follow([Week { number: 1, entries: entries + added }]) fails BadLine { .. }
+      expect twin.record(added[0]) fails BadLine { .. }
       continue
     }
 
-    keyword = line.cut(' ').0
-    if keyword == "approve" and not seen.has(keyword) {
+    expect twin.record(added[0]) succeeds
+
+    if added[0].event is :approve(_) and not is_revised {
+      is_revised = true
       so_far = week_by_week(book.materials.values(), [Week { number: 1, entries }])[0]
       for row in so_far.outfits + so_far.sent_back + so_far.shortages {
         expect row.by_old == row.by_new
@@ -207,10 +280,9 @@ fn check_random_diary(seed: u64) -> Set<Text> {
     entries.extend(added)
     both.follow(Week { number: 1, entries: added })
     expect_same(model, both)
-    expect both.sent_back().all(row => row.by_old <= ordered)
+    expect both.sent_back().all(row => row.by_old <= model.ordered[row.label.last_bytes(1)])
 
-    seen.add(keyword)
-    if line.contains("damaged") { seen.add("damage") }
+    seen.add(kind_of(added[0].event))
     if both.outfits().any(row => row.by_new > 0) { seen.add("outfit") }
     for job in progress.rework_list(both.season.floor) { seen.add(job.fate.name) }
   }
@@ -219,9 +291,24 @@ fn check_random_diary(seed: u64) -> Set<Text> {
 }
 
 test "random diaries give the model's refusals, rework, outfits, stock and shortages" {
-  set_time_limit(120s)
+  set_time_limit(240s)
   var seen = Set<Text>()
   for seed in 0..40 { seen.add_all(check_random_diary(u64(seed))) }
-  expect seen.keys().sorted()
-    == ["approve", "damage", "discard", "give_up", "outfit", "receive", "rework", "undo", "work"]
+  expect seen.keys().sorted() == [
+    "approve",
+    "approve two parts",
+    "damage",
+    "discard",
+    "discard several",
+    "give_up",
+    "order a new size",
+    "order more",
+    "outfit",
+    "receive",
+    "rework",
+    "undo",
+    "undo several materials",
+    "work",
+    "work several steps",
+  ]
 }
