@@ -34,6 +34,9 @@ fn Season.apply(edit self, event: Event) -> Discarded {
   }
 
   claim if event is not :receive(_) { Store.receive never called }
+  claim if event is :approve(approved) {
+    succeeds and workshop.is_approval(old @floor, @floor, approved)
+  }
 
   match event {
     :order(size, outfits) => @floor.order(size, outfits)

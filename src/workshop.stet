@@ -67,15 +67,36 @@ pub fn Workshop.verdict(self, ticket: Ticket) -> Verdict {
 }
 
 pub fn Workshop.order(edit self, size: Str, outfits: Quantity) {
+  claim identical(@cards, old @cards) and identical(@pieces, old @pieces)
+  claim succeeds == (((old @orders).get(size) else 0) + outfits <= Int.max_value())
+  claim if succeeds {
+    (@orders.get(size) else 0) == ((old @orders).get(size) else 0) + outfits
+  }
+
+  claim every other: Text {
+    other == size or @orders.get(other) == (old @orders).get(other)
+  }
+
   so_far: Int = @orders.get(size) else 0
   @orders[size] = so_far.checked_add(outfits) else fail TooLarge {}
 }
 
 pub fn Workshop.approve(edit self, approved: Design) {
-  // An approval takes nothing off any piece.
-  claim identical(@pieces, old @pieces)
+  claim is_approval(old self, self, approved)
 
   for card in approved.cards { @cards[card.part] = card.steps }
+}
+
+// The design's cards are in force, and the other parts' cards, the orders and the pieces are as
+// they were. A diary can't give a part two cards, but the later one would count.
+pub spec fn is_approval(was: Workshop, now: Workshop, approved: Design) -> Bool {
+  identical(now.orders, was.orders) and identical(now.pieces, was.pieces) and every part: Text {
+    if approved.cards.last_where(card => card.part == part) is some(card) {
+      now.cards.get(part) == card.steps
+    } else {
+      now.cards.get(part) == was.cards.get(part)
+    }
+  }
 }
 
 // Records a step on each piece of the batch, and returns the materials that this takes.
