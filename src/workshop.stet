@@ -12,6 +12,10 @@ pub fn Batch.pieces(self) -> Int { @last - @first + 1 }
 
 fn Batch.ticket(self, number: Quantity) -> Ticket { Ticket { part: @part, size: @size, number } }
 
+pub spec fn Batch.has(self, ticket: Ticket) -> Bool {
+  ticket.part == @part and ticket.size == @size and @first <= ticket.number <= @last
+}
+
 pub type Reason =
   | not_ordered
   | no_card
@@ -99,17 +103,61 @@ pub spec fn is_approval(was: Workshop, now: Workshop, approved: Design) -> Bool 
   }
 }
 
+// The orders, the cards and every piece outside the batch are as they were.
+pub spec fn changes_only(batch: Batch, was: Workshop, now: Workshop) -> Bool {
+  identical(now.orders, was.orders) and identical(now.cards, was.cards) and every ticket: Ticket {
+    batch.has(ticket) or now.pieces.get(ticket) == was.pieces.get(ticket)
+  }
+}
+
+// The piece is ordered and matches the approved card, whose next step has this name.
+spec fn Workshop.can_work(self, ticket: Ticket, step_name: Str) -> Bool {
+  (done, card) = (@done(ticket), @card(ticket.part))
+  ticket.number <= (@orders.get(ticket.size) else 0)
+    and agree(done, card, done.size)
+    and done.size < card.size
+    and card[done.size].name == step_name
+}
+
+// The piece has gained the approved card's next step, and nothing else.
+spec fn has_advanced(ticket: Ticket, was: Workshop, now: Workshop) -> Bool {
+  done = was.done(ticket)
+  was.card(ticket.part).get(done.size) is some(next) and now.done(ticket) == done + [next]
+}
+
 // Records a step on each piece of the batch, and returns the materials that this takes.
 pub fn Workshop.work(edit self, batch: Batch, step_name: Str) -> Totals {
+  claim changes_only(batch, old self, self)
+  claim (fails Refusal) == any ticket: Ticket {
+    batch.has(ticket) and not (old self).can_work(ticket, step_name)
+  }
+
+  claim (fails Refusal) or every ticket: Ticket {
+    if batch.has(ticket) { has_advanced(ticket, old self, self) }
+  }
+
   var used = List<Amount>()
-  for number in batch.first..=batch.last {
-    used.append(@work_on(batch.ticket(number), step_name).amounts)
+  for offset in 0..batch.pieces() {
+    invariant every ticket: Ticket {
+      if batch.has(ticket) and ticket.number < batch.first + offset {
+        (old self).can_work(ticket, step_name) and has_advanced(ticket, old self, self)
+      } else {
+        @pieces.get(ticket) == (old @pieces).get(ticket)
+      }
+    }
+
+    used.append(@work_on(batch.ticket(batch.first + offset), step_name).amounts)
   }
 
   materials.total(used)
 }
 
 fn Workshop.work_on(edit self, ticket: Ticket, step_name: Str) -> Step {
+  claim succeeds == (old self).can_work(ticket, step_name)
+  claim every other: Ticket {
+    other == ticket or @pieces.get(other) == (old @pieces).get(other)
+  }
+
   claim if succeeds { @done(ticket) == (old self).done(ticket) + [result] }
 
   // Nothing is sewn on to a piece that doesn't match the approved card.
@@ -135,8 +183,29 @@ pub spec fn Workshop.sewn_on(self, name: Text) -> Int {
   @pieces.values().sum(done => done.sum(step => quantity_in(step.trimmings(), name)))
 }
 
+// The piece's verdict sends its top step back, and that step has this name.
+spec fn Workshop.can_undo(self, ticket: Ticket, step_name: Str) -> Bool {
+  done = @done(ticket)
+  done.last() is some(top) and top.name == step_name and @verdict(ticket).kept < done.size
+}
+
+// The piece has lost its top step, and nothing else.
+spec fn has_gone_back(ticket: Ticket, was: Workshop, now: Workshop) -> Bool {
+  done = was.done(ticket)
+  now.pieces.has(ticket) and done.last() is some(top) and done == now.done(ticket) + [top]
+}
+
 // Records that a step has come off each piece of the batch, and returns the sound trimmings.
 pub fn Workshop.undo(edit self, batch: Batch, step_name: Str, damaged: [Amount]) -> Totals {
+  claim changes_only(batch, old self, self)
+  claim (fails Refusal) == any ticket: Ticket {
+    batch.has(ticket) and not (old self).can_undo(ticket, step_name)
+  }
+
+  claim (fails Refusal) or every ticket: Ticket {
+    if batch.has(ticket) { has_gone_back(ticket, old self, self) }
+  }
+
   // What's salvaged is just what left the pieces, less the damage. So it can't be salvaged again.
   claim if succeeds {
     every name: Text {
@@ -146,18 +215,31 @@ pub fn Workshop.undo(edit self, batch: Batch, step_name: Str, damaged: [Amount])
   }
 
   var removed = List<Amount>()
-  for number in batch.first..=batch.last {
+  for offset in 0..batch.pieces() {
+    invariant every ticket: Ticket {
+      if batch.has(ticket) and ticket.number < batch.first + offset {
+        (old self).can_undo(ticket, step_name) and has_gone_back(ticket, old self, self)
+      } else {
+        @pieces.get(ticket) == (old @pieces).get(ticket)
+      }
+    }
+
     invariant every name: Text {
       quantity_in(removed, name) == (old self).sewn_on(name) - @sewn_on(name)
     }
 
-    removed.append(@undo_on(batch.ticket(number), step_name).trimmings())
+    removed.append(@undo_on(batch.ticket(batch.first + offset), step_name).trimmings())
   }
 
   less_damage(materials.total(removed), damaged)
 }
 
 fn Workshop.undo_on(edit self, ticket: Ticket, step_name: Str) -> Step {
+  claim succeeds == (old self).can_undo(ticket, step_name)
+  claim every other: Ticket {
+    other == ticket or @pieces.get(other) == (old @pieces).get(other)
+  }
+
   claim if succeeds { (old self).done(ticket) == @done(ticket) + [result] }
 
   claim if succeeds {
@@ -200,9 +282,32 @@ fn less_damage(removed: Totals, damaged: [Amount]) -> Totals {
 // Throws the pieces away with whatever is on them, which frees their numbers for new ones. Returns
 // the steps that were on each.
 pub fn Workshop.discard(edit self, batch: Batch) -> List<List<Step>> {
+  claim changes_only(batch, old self, self)
+  claim fails == any ticket: Ticket { batch.has(ticket) and not (old @pieces).has(ticket) }
+  claim fails or every ticket: Ticket {
+    if batch.has(ticket) { not @pieces.has(ticket) }
+  }
+
+  claim if succeeds {
+    result.size == batch.pieces() and every offset, done in result {
+      done == (old self).done(batch.ticket(batch.first + offset))
+    }
+  }
+
   var discarded = List<List<Step>>()
-  for number in batch.first..=batch.last {
-    ticket = batch.ticket(number)
+  for offset in 0..batch.pieces() {
+    invariant every ticket: Ticket {
+      if batch.has(ticket) and ticket.number < batch.first + offset {
+        (old @pieces).has(ticket) and not @pieces.has(ticket)
+      } else {
+        @pieces.get(ticket) == (old @pieces).get(ticket)
+      }
+    }
+
+    invariant discarded.size == offset
+      and every at, done in discarded { done == (old self).done(batch.ticket(batch.first + at)) }
+
+    ticket = batch.ticket(batch.first + offset)
     done = @pieces.swap_remove(ticket) else fail Refusal { ticket, reason: :not_started }
     discarded.push(done)
   }
