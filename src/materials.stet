@@ -24,6 +24,7 @@ pub spec fn quantity_in(amounts: [Amount], name: Text) -> Int {
 }
 
 pub fn total(amounts: [Amount]) -> Totals {
+  claim fails == any name: Text { quantity_in(amounts, name) > Int.max_value() }
   claim if succeeds {
     every name: Text { (result.get(name) else 0) == quantity_in(amounts, name) }
   }

@@ -103,6 +103,16 @@ pub spec fn is_approval(was: Workshop, now: Workshop, approved: Design) -> Bool 
   }
 }
 
+// How much of a material is on all the pieces in the workshop.
+pub spec fn Workshop.on_pieces(self, name: Text) -> Int {
+  @pieces.values().sum(done => done.sum(step => quantity_in(step.amounts, name)))
+}
+
+// How much of that is there as a trimming.
+pub spec fn Workshop.sewn_on(self, name: Text) -> Int {
+  @pieces.values().sum(done => done.sum(step => step.as_trimming(name)))
+}
+
 // The orders, the cards and every piece outside the batch are as they were.
 pub spec fn changes_only(batch: Batch, was: Workshop, now: Workshop) -> Bool {
   identical(now.orders, was.orders) and identical(now.cards, was.cards) and every ticket: Ticket {
@@ -136,6 +146,17 @@ pub fn Workshop.work(edit self, batch: Batch, step_name: Str) -> Totals {
     if batch.has(ticket) { has_advanced(ticket, old self, self) }
   }
 
+  // It takes just what went on to the pieces, and only fails to if that's too much to count.
+  claim if succeeds {
+    every name: Text {
+      (result.get(name) else 0) == @on_pieces(name) - (old self).on_pieces(name)
+    }
+  }
+
+  claim succeeds or (fails Refusal) or any name: Text {
+    @on_pieces(name) - (old self).on_pieces(name) > Int.max_value()
+  }
+
   var used = List<Amount>()
   for offset in 0..batch.pieces() {
     invariant every ticket: Ticket {
@@ -144,6 +165,10 @@ pub fn Workshop.work(edit self, batch: Batch, step_name: Str) -> Totals {
       } else {
         @pieces.get(ticket) == (old @pieces).get(ticket)
       }
+    }
+
+    invariant every name: Text {
+      quantity_in(used, name) == @on_pieces(name) - (old self).on_pieces(name)
     }
 
     used.append(@work_on(batch.ticket(batch.first + offset), step_name).amounts)
@@ -159,6 +184,12 @@ fn Workshop.work_on(edit self, ticket: Ticket, step_name: Str) -> Step {
   }
 
   claim if succeeds { @done(ticket) == (old self).done(ticket) + [result] }
+
+  claim if succeeds {
+    every name: Text {
+      @on_pieces(name) - (old self).on_pieces(name) == quantity_in(result.amounts, name)
+    }
+  }
 
   // Nothing is sewn on to a piece that doesn't match the approved card.
   claim if succeeds { agree(@done(ticket), @card(ticket.part), @done(ticket).size) }
@@ -176,11 +207,6 @@ fn Workshop.next_step(self, ticket: Ticket) -> Step {
   card = @card(ticket.part)
   if card.is_empty() { fail Reason.no_card }
   card.get(verdict.kept) else fail Reason.finished
-}
-
-// How much of a trimming is on all the pieces in the workshop.
-pub spec fn Workshop.sewn_on(self, name: Text) -> Int {
-  @pieces.values().sum(done => done.sum(step => quantity_in(step.trimmings(), name)))
 }
 
 // The piece's verdict sends its top step back, and that step has this name.
@@ -214,6 +240,11 @@ pub fn Workshop.undo(edit self, batch: Batch, step_name: Str, damaged: [Amount])
     }
   }
 
+  // If no piece is refused, it only fails for too much damage, or too much to count.
+  claim succeeds or (fails Refusal) or any name: Text {
+    not (quantity_in(damaged, name) <= (old self).sewn_on(name) - @sewn_on(name) <= Int.max_value())
+  }
+
   var removed = List<Amount>()
   for offset in 0..batch.pieces() {
     invariant every ticket: Ticket {
@@ -244,7 +275,7 @@ fn Workshop.undo_on(edit self, ticket: Ticket, step_name: Str) -> Step {
 
   claim if succeeds {
     every name: Text {
-      (old self).sewn_on(name) - @sewn_on(name) == quantity_in(result.trimmings(), name)
+      (old self).sewn_on(name) - @sewn_on(name) == result.as_trimming(name)
     }
   }
 
@@ -259,6 +290,7 @@ fn Workshop.undo_on(edit self, ticket: Ticket, step_name: Str) -> Step {
 pub fn Workshop.to_undo(self, ticket: Ticket) -> [Step] { @done(ticket)[@verdict(ticket).kept..] }
 
 fn less_damage(removed: Totals, damaged: [Amount]) -> Totals {
+  claim succeeds or any name: Text { quantity_in(damaged, name) > (removed.get(name) else 0) }
   claim if succeeds {
     every name: Text {
       (result.get(name) else 0) == (removed.get(name) else 0) - quantity_in(damaged, name)
