@@ -17,6 +17,15 @@ pub port Stores {
   Store.shortages(self, needs: Totals) readonly -> Totals
 }
 
+// How much of a material a function has told the store to give out, and to take back.
+pub spec fn given_out(name: Text) -> Int {
+  Store.issue.calls.sum(call => call.args.totals.get(name) else 0)
+}
+
+pub spec fn taken_back(name: Text) -> Int {
+  Store.put_back.calls.sum(call => call.args.totals.get(name) else 0)
+}
+
 pub data NotInStock { material: Text, wanted: Int, on_hand: Int }
 
 pub NotInStock is Shown {
@@ -32,6 +41,18 @@ pub fn Store.draw(edit self, totals: Totals) {
       any Store.look_up(_, asked) returned bin { asked == name and wanted <= bin.on_hand }
     }
   }
+
+  // It takes all that was asked for, or nothing.
+  claim if succeeds {
+    every name: Text { given_out(name) == (totals.get(name) else 0) }
+  }
+
+  claim if fails { Store.issue never called }
+
+  // It only refuses if the store has said that it's short, or couldn't say.
+  claim succeeds
+    or Store.look_up failed _
+    or any Store.look_up(_, asked) returned bin { (totals.get(asked) else 0) > bin.on_hand }
 
   for material, wanted in totals {
     on_hand = @look_up(material).on_hand

@@ -240,6 +240,12 @@ pub fn Workshop.undo(edit self, batch: Batch, step_name: Str, damaged: [Amount])
     }
   }
 
+  claim if succeeds {
+    every name: Text {
+      (result.get(name) else 0) <= (old self).on_pieces(name) - @on_pieces(name)
+    }
+  }
+
   // If no piece is refused, it only fails for too much damage, or too much to count.
   claim succeeds or (fails Refusal) or any name: Text {
     not (quantity_in(damaged, name) <= (old self).sewn_on(name) - @sewn_on(name) <= Int.max_value())
@@ -259,6 +265,10 @@ pub fn Workshop.undo(edit self, batch: Batch, step_name: Str, damaged: [Amount])
       quantity_in(removed, name) == (old self).sewn_on(name) - @sewn_on(name)
     }
 
+    invariant every name: Text {
+      quantity_in(removed, name) <= (old self).on_pieces(name) - @on_pieces(name)
+    }
+
     removed.append(@undo_on(batch.ticket(batch.first + offset), step_name).trimmings())
   }
 
@@ -276,6 +286,12 @@ fn Workshop.undo_on(edit self, ticket: Ticket, step_name: Str) -> Step {
   claim if succeeds {
     every name: Text {
       (old self).sewn_on(name) - @sewn_on(name) == result.as_trimming(name)
+    }
+  }
+
+  claim if succeeds {
+    every name: Text {
+      (old self).on_pieces(name) - @on_pieces(name) == quantity_in(result.amounts, name)
     }
   }
 
@@ -325,6 +341,8 @@ pub fn Workshop.discard(edit self, batch: Batch) -> List<List<Step>> {
       done == (old self).done(batch.ticket(batch.first + offset))
     }
   }
+
+  claim every name: Text { @on_pieces(name) <= (old self).on_pieces(name) }
 
   var discarded = List<List<Step>>()
   for offset in 0..batch.pieces() {
