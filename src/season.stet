@@ -1,9 +1,9 @@
 // Follows the diary the new way: the workshop decides, and the Python store books the materials.
 import ./design { Step }
 import ./diary { BadLine, Entry, Event, Week }
-import ./materials
+import ./materials { quantity_in }
 import ./store { Store, given_out, taken_back }
-import ./workshop { Workshop }
+import ./workshop { Ticket, Workshop, changes_only, has_gone_back, is_approval }
 
 pub type Season { pub readonly floor: Workshop, pub readonly store: Store }
 
@@ -51,8 +51,43 @@ fn Season.apply(edit self, event: Event) -> Discarded {
   }
 
   claim if event is not :receive(_) { Store.receive never called }
-  claim if event is :approve(approved) {
-    succeeds and workshop.is_approval(old @floor, @floor, approved)
+  claim if event is :approve(approved) { succeeds and is_approval(old @floor, @floor, approved) }
+
+  // An entry changes each piece that it names, and no other.
+  claim if event is :work(batch, _) | :undo(batch, _, _) | :discard(batch) {
+    changes_only(batch, old @floor, @floor)
+  }
+
+  claim if event is :order(_, _) | :receive(_) {
+    identical(@floor.pieces, old @floor.pieces) and identical(@floor.cards, old @floor.cards)
+  }
+
+  claim if succeeds and event is :work(batch, steps) {
+    every ticket: Ticket {
+      if batch.has(ticket) {
+        step_names(@floor, ticket) == step_names(old @floor, ticket) + steps
+      }
+    }
+  }
+
+  claim if succeeds and event is :undo(batch, _, _) {
+    every ticket: Ticket {
+      if batch.has(ticket) { has_gone_back(ticket, old @floor, @floor) }
+    }
+  }
+
+  claim if succeeds and event is :discard(batch) {
+    every ticket: Ticket {
+      if batch.has(ticket) { not @floor.pieces.has(ticket) }
+    }
+  }
+
+  // The store takes back just the trimmings that came off, less the damage that the entry gives.
+  claim if succeeds and event is :undo(_, _, damaged) {
+    every name: Text {
+      taken_back(name) + quantity_in(damaged, name)
+        == (old @floor).sewn_on(name) - @floor.sewn_on(name)
+    }
   }
 
   // The store gives out just what goes on to the pieces.
@@ -74,7 +109,14 @@ fn Season.apply(edit self, event: Event) -> Discarded {
     :order(size, outfits) => @floor.order(size, outfits)
     :receive(amounts) => @store.receive(materials.total(amounts))
     :approve(approved) => @floor.approve(approved)
-    :work(batch, steps) => for step in steps {
+    :work(batch, steps) => for at, step in steps {
+      invariant changes_only(batch, old @floor, @floor)
+      invariant every ticket: Ticket {
+        if batch.has(ticket) {
+          step_names(@floor, ticket) == step_names(old @floor, ticket) + steps[..at]
+        }
+      }
+
       invariant every name: Text {
         given_out(name) == @floor.on_pieces(name) - (old @floor).on_pieces(name)
       }
@@ -86,4 +128,8 @@ fn Season.apply(edit self, event: Event) -> Discarded {
   }
 
   []
+}
+
+spec fn step_names(floor: Workshop, ticket: Ticket) -> [Text] {
+  floor.done(ticket).map(step => step.name)
 }

@@ -216,7 +216,7 @@ spec fn Workshop.can_undo(self, ticket: Ticket, step_name: Str) -> Bool {
 }
 
 // The piece has lost its top step, and nothing else.
-spec fn has_gone_back(ticket: Ticket, was: Workshop, now: Workshop) -> Bool {
+pub spec fn has_gone_back(ticket: Ticket, was: Workshop, now: Workshop) -> Bool {
   done = was.done(ticket)
   now.pieces.has(ticket) and done.last() is some(top) and done == now.done(ticket) + [top]
 }
