@@ -1,8 +1,8 @@
 // Where the workshop stands: what's complete, what's sent back, and what finishing would take.
-import ./design { Step }
+import ./design { Design, Step }
 import ./materials { Amount, TooLarge, Totals }
-import ./revision { Fate }
-import ./workshop { Batch, Ticket, Workshop }
+import ./revision { Fate, agree }
+import ./workshop { Batch, Ticket, Workshop, is_approval }
 
 // Any finished pieces of one size go together, whatever their numbers.
 pub fn complete_outfits(floor: Workshop, size: Str) -> Int {
@@ -44,11 +44,29 @@ pub fn Job.trimmings(self) -> List<Amount> {
 
 // Consecutive pieces that need the same work share a job.
 pub fn rework_list(floor: Workshop) -> List<Job> {
+  // Each piece that doesn't match the approved card is listed once, and no other piece is.
+  claim every ticket: Ticket {
+    times_listed(result, ticket) == Int(not matches_card(floor, ticket))
+  }
+
+  claim every job in result { follows_verdicts(job, floor) }
+
   var tickets = floor.pieces.keys().filter(ticket => floor.verdict(ticket).fate is not :carry_on)
   tickets.sort_by(ticket => place_in_list(floor, ticket))
 
+  prove tickets.all_distinct(ticket => ticket)
+  prove every ticket: Ticket { tickets.count_of(ticket) <= 1 }
+  prove every ticket in tickets { not matches_card(floor, ticket) }
+  prove every ticket: Ticket { tickets.has(ticket) or matches_card(floor, ticket) }
+  prove every ticket: Ticket {
+    tickets.count_of(ticket) == Int(not matches_card(floor, ticket))
+  }
+
   var jobs = List<Job>()
-  for ticket in tickets {
+  for at, ticket in tickets {
+    invariant every other: Ticket { times_listed(jobs, other) == tickets[..at].count_of(other) }
+    invariant every job in jobs { follows_verdicts(job, floor) }
+
     fate = floor.verdict(ticket).fate
     undo = floor.to_undo(ticket).reversed()
     if edit jobs.last() is some(job)
@@ -63,6 +81,26 @@ pub fn rework_list(floor: Workshop) -> List<Job> {
   }
 
   jobs
+}
+
+spec fn times_listed(jobs: [Job], ticket: Ticket) -> Int {
+  jobs.count(job => job.batch.has(ticket))
+}
+
+// All of the piece's steps are the approved card's first ones.
+spec fn matches_card(floor: Workshop, ticket: Ticket) -> Bool {
+  agree(floor.done(ticket), floor.card(ticket.part), floor.done(ticket).size)
+}
+
+// For each of its pieces, the job has the verdict's fate, and the steps that the verdict doesn't
+// keep.
+spec fn follows_verdicts(job: Job, floor: Workshop) -> Bool {
+  every ticket: Ticket {
+    if job.batch.has(ticket) {
+      job.fate == floor.verdict(ticket).fate
+        and job.undo == floor.done(ticket)[floor.verdict(ticket).kept..].reversed()
+    }
+  }
 }
 
 fn place_in_list(floor: Workshop, ticket: Ticket) -> (Int, Int, Int) {
