@@ -50,6 +50,7 @@ pub fn rework_list(floor: Workshop) -> List<Job> {
   }
 
   claim every job in result { follows_verdicts(job, floor) }
+  claim never panics
 
   var tickets = floor.pieces.keys().filter(ticket => floor.verdict(ticket).fate is not :carry_on)
   tickets.sort_by(ticket => place_in_list(floor, ticket))
@@ -101,6 +102,17 @@ spec fn follows_verdicts(job: Job, floor: Workshop) -> Bool {
         and job.undo == floor.done(ticket)[floor.verdict(ticket).kept..].reversed()
     }
   }
+}
+
+// An approval never puts a piece on the list if the piece hasn't reached the changed step, or if
+// the design leaves its part alone.
+pub proof fn revision_spares(was: Workshop, now: Workshop, approved: Design, ticket: Ticket) {
+  require is_approval(was, now, approved)
+  require every card in approved.cards {
+    card.part != ticket.part or agree(card.steps, was.card(ticket.part), was.done(ticket).size)
+  }
+
+  claim times_listed(rework_list(now), ticket) == times_listed(rework_list(was), ticket)
 }
 
 fn place_in_list(floor: Workshop, ticket: Ticket) -> (Int, Int, Int) {

@@ -60,13 +60,29 @@ pub type Workshop {
   // A piece that hasn't been started is left out.
   pub readonly pieces: Map<Ticket, List<Step>>,
 }
+  // Each started piece was ordered, and its part has been approved at some time.
+  claim every ticket, _ in @pieces {
+    @cards.has(ticket.part) and ticket.number <= (@orders.get(ticket.size) else 0)
+  }
 
 pub fn Workshop.new() -> Workshop { Workshop { orders: Map(), cards: Map(), pieces: Map() } }
 
-pub fn Workshop.card(self, part: Str) -> [Step] { @cards.get(part) else [] }
-pub fn Workshop.done(self, ticket: Ticket) -> [Step] { @pieces.get(ticket) else [] }
+// Other claims are stated with these three, so each has a claim of its own to catch a slip in it.
+pub fn Workshop.card(self, part: Str) -> [Step] {
+  claim if @cards.has(part) { result == @cards[part] } else { result.is_empty() }
+
+  @cards.get(part) else []
+}
+
+pub fn Workshop.done(self, ticket: Ticket) -> [Step] {
+  claim if @pieces.has(ticket) { result == @pieces[ticket] } else { result.is_empty() }
+
+  @pieces.get(ticket) else []
+}
 
 pub fn Workshop.verdict(self, ticket: Ticket) -> Verdict {
+  claim result == revision.judge(@pieces.get(ticket) else [], @cards.get(ticket.part) else [])
+
   revision.judge(@done(ticket), @card(ticket.part))
 }
 
@@ -337,8 +353,10 @@ pub fn Workshop.discard(edit self, batch: Batch) -> List<List<Step>> {
   }
 
   claim if succeeds {
-    result.size == batch.pieces() and every offset, done in result {
-      done == (old self).done(batch.ticket(batch.first + offset))
+    result.size == batch.last - batch.first + 1 and every ticket: Ticket {
+      if batch.has(ticket) {
+        result[ticket.number - batch.first] == (old self).done(ticket)
+      }
     }
   }
 
