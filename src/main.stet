@@ -14,9 +14,15 @@ import ./season { Season }
 import ./store { Store }
 import ./workshop { Workshop }
 
-// These are the only ways that stock goes out or comes back, so their claims cover the program.
+// These are the only ways that stock comes in or goes out, so their claims cover the program.
 claim never uses Store.issue except [Store.draw]
+claim never uses Store.draw except [Season.apply]
+claim never uses Store.receive except [Season.apply]
 claim never uses Store.put_back except [Season.apply]
+
+// Nor can a step go on to a piece, or come off one, without the store hearing of it.
+claim never uses Workshop.work except [Season.apply]
+claim never uses Workshop.undo except [Season.apply]
 
 // Decides which half-made costumes can continue, need rework or give up their trimmings.
 data Options {

@@ -2,7 +2,7 @@
 import ./design { Step }
 import ./diary { BadLine, Entry, Event, Week }
 import ./materials { quantity_in }
-import ./store { Store, given_out, taken_back }
+import ./store { Store, delivered, given_out, taken_back }
 import ./workshop { Ticket, Workshop, changes_only, has_gone_back, is_approval }
 
 pub type Season { pub readonly floor: Workshop, pub readonly store: Store }
@@ -50,7 +50,12 @@ fn Season.apply(edit self, event: Event) -> Discarded {
     last Workshop.undo returned salvaged and identical(salvaged, totals)
   }
 
+  // A delivery is booked in full, and nothing else is booked as one.
   claim if event is not :receive(_) { Store.receive never called }
+  claim if succeeds and event is :receive(amounts) {
+    every name: Text { delivered(name) == quantity_in(amounts, name) }
+  }
+
   claim if event is :approve(approved) { succeeds and is_approval(old @floor, @floor, approved) }
 
   // An entry changes each piece that it names, and no other.

@@ -17,7 +17,12 @@ pub port Stores {
   Store.shortages(self, needs: Totals) readonly -> Totals
 }
 
-// How much of a material a function has told the store to give out, and to take back.
+// How much of a material a function has told the store to book as delivered, to give out, and to
+// take back.
+pub spec fn delivered(name: Text) -> Int {
+  Store.receive.calls.sum(call => call.args.totals.get(name) else 0)
+}
+
 pub spec fn given_out(name: Text) -> Int {
   Store.issue.calls.sum(call => call.args.totals.get(name) else 0)
 }
