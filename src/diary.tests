@@ -59,6 +59,7 @@ test "a mistake in a design names its line" {
   expect mistake_in("design a; part hat; step x; step x") == "4: hat already has a step named x"
   expect mistake_in("design a; part hat; step x; week 1; step y") == "5: a step has to be in a part"
   expect mistake_in("design a; part hat; step : 1 x") == "3: a step needs a name"
+  expect mistake_in("design a; step x") == "2: a step has to be in a part"
   expect mistake_in("part hat") == "1: this has to be in a design"
 }
 

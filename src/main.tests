@@ -79,10 +79,20 @@ test "a line that can't have happened stops the report" with scenarios {
     ("undo skirt M 1-5 plumes", "skirt M 1 has nothing to undo"),
     ("work skirt M 2-3 plumes", "this takes 12 gold, but the store has 6"),
     ("work skirt M 9-11 cut", "skirt M 11 hasn't been ordered"),
+    ("work skirt m 9 cut", "skirt m 9 hasn't been ordered"),
+    ("work Skirt M 9 cut", "Skirt M 9 isn't a part of the approved design"),
+    ("work skirt M 9 Cut", "skirt M 9 needs cut next"),
+    ("discard skirt M 1-{Int.max_value()}", "skirt M 9 hasn't been started"),
     ("order M", "expected order SIZE OUTFITS"),
   )
   expect run_on("stock diary", line)
     == CommandResult { exit_code: 1, stderr: "costumes: line 35: {message}\n" }
+}
+
+test "work that takes too much to count stops the report" with scenarios {
+  vast = "design vast\npart cape\nstep cut: {Int.max_value()} satin\napprove vast\n"
+  expect run_on("rework diary", vast + "work cape M 1-2 cut")
+    == CommandResult { exit_code: 1, stderr: "costumes: line 39: a total is too large to count\n" }
 }
 
 test "a missing diary or a wrong option exits with 2" with scenarios {
@@ -182,4 +192,9 @@ test "the old tracker's stage counts are shown" with scenarios {
     skirt  M     3 cut, 3 plumes, 2 hem
 
     """
+}
+
+test "a dropped part has no stage counts" with scenarios {
+  expect run_on("stages diary", "design bare\ndrop skirt\napprove bare")
+    == CommandResult { stdout: "Part  Size  Pieces at each stage\n" }
 }

@@ -88,3 +88,14 @@ test "a piece that was nothing but trimmings can be discarded once they're off" 
   _ = floor.undo(skirts(1, 1), "plumes", [])
   expect floor.discard(skirts(1, 1)).size == 1
 }
+
+test "a batch can end at the largest number" {
+  var floor = Workshop.new()
+  floor.order("M", Int.max_value())
+  floor.approve(design_of("skirt", [white_plumes]))
+  last_two = skirts(Int.max_value() - 1, Int.max_value())
+  expect floor.work(last_two, "plumes") == Map.of_pairs([("white", 12)])
+  floor.approve(design_of("skirt", [gold_plumes]))
+  expect floor.undo(last_two, "plumes", []) == Map.of_pairs([("white", 12)])
+  expect floor.discard(last_two).size == 2
+}
