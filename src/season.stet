@@ -22,10 +22,6 @@ pub fn follow(weeks: [Week]) -> Season {
 
   var season = Season.new()
   for week in weeks {
-    invariant every name: Text {
-      taken_back(name) + season.floor.on_pieces(name) <= given_out(name)
-    }
-
     for entry in week.entries {
       invariant every name: Text {
         taken_back(name) + season.floor.on_pieces(name) <= given_out(name)

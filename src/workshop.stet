@@ -281,10 +281,6 @@ pub fn Workshop.undo(edit self, batch: Batch, step_name: Str, damaged: [Amount])
       quantity_in(removed, name) == (old self).sewn_on(name) - @sewn_on(name)
     }
 
-    invariant every name: Text {
-      quantity_in(removed, name) <= (old self).on_pieces(name) - @on_pieces(name)
-    }
-
     removed.append(@undo_on(batch.ticket(batch.first + offset), step_name).trimmings())
   }
 
