@@ -13,9 +13,13 @@
 4. Nobody undoes more than a revision needs, and no piece is given up while it could be reworked.
 5. Nobody sews on to a piece that's waiting to be undone, or is told to undo a permanent step.
 6. The store never gives out what it doesn't have.
+7. Work takes from the store just what goes on to the pieces, and no more comes back than went out.
+8. An approval changes just the cards that its design sets, and a line changes just the pieces that it names.
+9. The rework list has each piece that's sent back once, and no other.
 
 ## Other rules
 - A step has changed if its name, pattern, materials, permanence or place in the order has. The order in which its materials are listed doesn't count.
+- Whether a step can be undone goes by the design that it was done under, even if a revision changes its permanence.
 - A piece matches a design by its steps, whichever revision it was made under. So approving an earlier design again takes the pieces that still match it off the rework list.
 - A new last step sends nothing back, but finished pieces aren't complete until they have it.
 - Finished pieces of one size go together whatever their numbers.

@@ -67,13 +67,17 @@ They agree until a design changes. The old one only keeps tallies, and can't tel
 | Shortages | Budgets each piece that it sent back as a new one | Budgets the steps to be done again, and replacements |
 
 ## What's proved, and what's tested
-Proved, for any state of the workshop:
-- A size's complete outfits are as many as its scarcest part has pieces in that size with exactly the approved steps.
-- A revision doesn't change the verdict on a piece that hasn't reached the changed step.
-- A verdict of rework goes back to the first changed step and no further. No verdict undoes a permanent step, or gives up a wanted piece that undoing could save.
-- No step is recorded on a piece that doesn't match the approved design, and none comes off unless its verdict says so.
-- The store is told to take trimmings back only for a recorded removal, and once for each. It's given just what came off the pieces, less the damage.
+The proofs hold for any state of the workshop. They begin once the diary has been read, and end at the figures that go to be printed and the calls that go to the Python store.
+
+| | Proved | Only tested |
+|-|-|-|
+| Outfits | A size's complete outfits are as many as its scarcest part has pieces in that size with exactly the approved steps. | Putting them in the comparison |
+| Approvals | An approval puts its cards in force, and changes no other part's card, no order and no piece. | Finding the design by its name, and `--if-approved` |
+| Verdicts | A revision doesn't change the verdict on a piece that hasn't reached the changed step. Rework goes back to the first changed step and no further. No verdict undoes a permanent step, or gives up a wanted piece that undoing could save. | The count of the pieces that have each fate |
+| The rework list | It has each piece that doesn't match the approved design once, with its verdict's fate and steps, and no other piece. An approval never adds a piece that hasn't reached the changed step. | Its order, that neighbors share a line, and the figures for what's still to salvage |
+| `work`, `undo` and `discard` | A line that's accepted makes its change to every piece that it names, and to no other. The workshop accepts `work` on a piece just when it's ordered, matches the design and needs that step next, `undo` just when its verdict has that step next, and `discard` just when it's been started. Its only other refusals are for more damage than came off, and a total that's too large to count. | That the command accepts each line that the workshop and the store accept, takes the lines once and in order, and words a refusal rightly |
+| Stock | The store is told to book each delivery in full, and to give out just what goes on to the pieces. It's told to take trimmings back only for a recorded removal, once for each, and is given just those that came off, less the damage. So no more of a material comes back than went out, and none of it is still on a piece. | The store's own arithmetic, what finishing the order needs, and shortages |
 
 Checked on every call: no material is issued until the Python store has said that it has enough.
 
-Only tested: all of the Python, including the store's arithmetic; reading the diary; putting an approved design in force; telling a step's trimmings from its other materials; grouping verdicts into the rework list; what work takes from the store; shortages; the comparison; and printing. Random diaries are checked against a plain model of the workshop.
+Also only tested: all of the Python, reading the diary, `--week`, the comparison, printing and the exit codes. Random diaries are checked against a plain model of the workshop. They have patterns, steps with several materials or none, growing orders, designs of two parts, and lines that can't have happened.
