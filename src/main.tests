@@ -198,3 +198,9 @@ test "a dropped part has no stage counts" with scenarios {
   expect run_on("stages diary", "design bare\ndrop skirt\napprove bare")
     == CommandResult { stdout: "Part  Size  Pieces at each stage\n" }
 }
+
+test "a comment doesn't hide the line after it, however its own line ends" with scenarios {
+  line_break = each("\r", "\u{2028}")
+  expect run_on("rework diary", "# Agreed at rehearsal.{line_break}approve short").stdout
+    .starts_with("Started pieces: 0 to continue, 0 to rework, 8 to give up.")
+}
