@@ -44,6 +44,32 @@ test "a diary from another editor reads the same" {
   expect parse("trimming paete\u{302} un").materials.has("paetê")
 }
 
+// All that Unicode says has to end a line.
+table LineEnd         | text: Str {
+  lf                  | "\n"
+  cr_lf               | "\r\n"
+  cr                  | "\r"
+  vertical_tab        | "\u{b}"
+  form_feed           | "\u{c}"
+  next_line           | "\u{85}"
+  line_separator      | "\u{2028}"
+  paragraph_separator | "\u{2029}"
+}
+
+test "a diary reads the same however its lines end, with or without comments" (
+  first: (LineEnd, Bool),
+  others: List<(LineEnd, Bool)>,
+) {
+  endings = [first] + others
+  var text = ""
+  for index, line in every_line.lines() {
+    (ending, has_comment) = endings[index % endings.size]
+    text += " {line}{if has_comment { " # A note." } else { "" }}{ending.text}"
+  }
+
+  expect parse(text) == parse(every_line)
+}
+
 // Here a semicolon ends a line.
 fn mistake_in(lines: Str) -> Text {
   _ = parse(lines.replace(";", "\n")) catch e { return "{e.line}: {e.message}" }
