@@ -31,4 +31,5 @@
 - A shortage is measured against finishing the whole order.
 - The first line that can't have happened stops the command, with its number and no report. Weeks after `--week` have to be readable, but aren't followed.
 - The old tracker has no piece numbers, so rework lists are compared by their counts for each part and size.
+- A line ends at any of Unicode's line breaks, such as LF, CR or both, and so does a comment.
 - Names are case-sensitive.

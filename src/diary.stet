@@ -35,7 +35,7 @@ pub fn parse(text: Str) -> Diary {
 
   // An accented letter can be typed in two ways, and both have to give the same name.
   normalized = unicode.nfc(text.trim_prefix("\u{feff}"))
-  for index, line in normalized.lines() {
+  for index, line in unicode.split_where(normalized.replace("\r\n", "\n"), ends_line) {
     spaced = line.cut('#').0.replace(",", " , ").replace(":", " : ")
     words = spaced.words().list()
     keyword = words.first() else continue
@@ -48,6 +48,9 @@ pub fn parse(text: Str) -> Diary {
   reader.end_design()
   reader.diary
 }
+
+// Editors have several ways to end a line, and a comment mustn't run on past any of them.
+fn ends_line(c: Char) -> Bool { c is '\n'..='\r' | '\u{85}' | '\u{2028}' | '\u{2029}' }
 
 type Reader {
   diary: Diary = Diary {},

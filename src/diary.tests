@@ -113,5 +113,10 @@ test "a damaged diary is read or refused, without a panic" (
 ) {
   at = Int(position) % every_line.size
   text = "{every_line[..at]}{inserted}{if is_cut { "" } else { every_line[at + 1..] }}"
-  _ = parse(text) catch e { expect 1 <= e.line <= text.lines().size }
+  var with_lf = text.replace("\r\n", "\n")
+  for ending in LineEnd.all {
+    if ending is not :cr_lf { with_lf = with_lf.replace(ending.text, "\n") }
+  }
+
+  _ = parse(text) catch e { expect 1 <= e.line <= with_lf.lines().size }
 }
