@@ -204,3 +204,23 @@ test "a comment doesn't hide the line after it, however its own line ends" with 
   expect run_on("rework diary", "# Agreed at rehearsal.{line_break}approve short").stdout
     .starts_with("Started pieces: 0 to continue, 0 to rework, 8 to give up.")
 }
+
+test "a character that can't be seen doesn't give pieces up" with scenarios {
+  unseen = each("\u{a0}", "\u{200b}")
+  pasted = """
+    design pasted
+      part skirt
+        permanent step cut {unseen}: 100 satin
+        step plumes: 6 gold
+        step hem
+    approve pasted
+    """
+  expect run_on("rework diary", pasted)
+    == CommandResult { stdout: "Started pieces: 8 to continue, 0 to rework, 0 to give up.\n" }
+}
+
+test "a design can be tried by its name, typed as in the diary or as it looks" with scenarios {
+  draft = "design pae\u{ad}te\u{302}\ndrop skirt"
+  expect run_on("rework diary --if-approved {each("pae\u{ad}te\u{302}", "paetê")}", draft).stdout
+    .starts_with("Started pieces: 0 to continue, 0 to rework, 8 to give up.")
+}
