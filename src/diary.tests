@@ -1,3 +1,4 @@
+import unicode
 import ./samples { cut, skirts, stones, trimming, zigzag }
 
 const every_line = """
@@ -68,6 +69,39 @@ test "a diary reads the same however its lines end, with or without comments" (
   }
 
   expect parse(text) == parse(every_line)
+}
+
+fn chars_with(property: Str) -> List<Char> {
+  bounds = unicode.property_ranges(property) else panic("Unicode has this property")
+  var chars = List<Char>()
+  for range in bounds.chunks(2) {
+    for code in range[0]..=range[1] { chars.push(Char.of(u32(code)) else panic("it's assigned")) }
+  }
+
+  chars
+}
+
+test "any of Unicode's spaces reads as a space" {
+  for space in chars_with("White_Space") {
+    if LineEnd.all.any(ending => ending.text == "{space}") { continue }
+    text = every_line.replace(" ", "{space}").replace(":", "{space}:").replace("\n", "{space}\n")
+    expect parse(text) == parse(every_line)
+  }
+}
+
+test "a character that can't be seen makes no difference, unless it could reorder the line" {
+  diary = every_line.replace("zigzag", "gode\u{302}")
+  expected = parse(diary)
+  direction_marks = chars_with("Bidi_Control")
+  for unseen in chars_with("Default_Ignorable_Code_Point") {
+    var text = ""
+    for c in diary.chars { text += "{unseen}{c}" }
+    if direction_marks.has(unseen) {
+      expect parse(text) fails BadLine { line: 1, .. }
+    } else {
+      expect parse(text) == expected
+    }
+  }
 }
 
 // Here a semicolon ends a line.
