@@ -32,4 +32,5 @@
 - The first line that can't have happened stops the command, with its number and no report. Weeks after `--week` have to be readable, but aren't followed.
 - The old tracker has no piece numbers, so rework lists are compared by their counts for each part and size.
 - A line ends at any of Unicode's line breaks, such as LF, CR or both, and so does a comment.
-- Names are case-sensitive.
+- Any kind of space separates words, and invisible characters, such as a soft hyphen, are ignored. Outside a comment, a control character or a mark that changes the text's direction is refused.
+- Names and patterns are case-sensitive.

@@ -32,12 +32,10 @@ data Mistake { message: Text }
 
 pub fn parse(text: Str) -> Diary {
   var reader = Reader {}
-
-  // An accented letter can be typed in two ways, and both have to give the same name.
-  normalized = unicode.nfc(text.trim_prefix("\u{feff}"))
-  for index, line in unicode.split_where(normalized.replace("\r\n", "\n"), ends_line) {
+  normalized = normalize(text).replace("\r\n", "\n")
+  for index, line in unicode.split_where(normalized, ends_line) {
     spaced = line.cut('#').0.replace(",", " , ").replace(":", " : ")
-    words = spaced.words().list()
+    words = unicode.words(spaced)
     keyword = words.first() else continue
     if keyword is not "part" | "drop" | "step" | "permanent" { reader.end_design() }
     if keyword is "part" | "drop" { reader.end_part() }
@@ -47,6 +45,17 @@ pub fn parse(text: Str) -> Diary {
 
   reader.end_design()
   reader.diary
+}
+
+// A name has to be the same however its accents were typed, and whatever invisible characters were
+// pasted with it. Marks that can reorder a line are kept, so that the line is refused.
+pub fn normalize(text: Str) -> Text {
+  var visible = ""
+  for c in text.chars {
+    if c.is_unsafe_to_print() or not unicode.is_default_ignorable(c) { visible.push_char(c) }
+  }
+
+  unicode.nfc(visible)
 }
 
 // Editors have several ways to end a line, and a comment mustn't run on past any of them.

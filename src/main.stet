@@ -5,7 +5,6 @@ import cli
 import error
 import io
 import system
-import unicode
 import ./comparison { Both }
 import ./diary { Diary }
 import ./materials { Quantity }
@@ -71,7 +70,7 @@ fn report(options: Options, text: Str) -> Text {
 fn WhatIf.applied_to(self, take floor: Workshop, book: Diary) -> Workshop {
   name = @if_approved else return floor
   floor.approve(
-    book.designs.get(unicode.nfc(name))
+    book.designs.get(diary.normalize(name))
       else fail error.other("the diary has no design named {name}")
   )
   floor
