@@ -224,3 +224,12 @@ test "a design can be tried by its name, typed as in the diary or as it looks" w
   expect run_on("rework diary --if-approved {each("pae\u{ad}te\u{302}", "paetê")}", draft).stdout
     .starts_with("Started pieces: 0 to continue, 0 to rework, 8 to give up.")
 }
+
+test "a color's number isn't taken for a comment" with scenarios {
+  dyed = "design dyed\npart cape\nstep dye color #12: 5 satin\napprove dyed"
+  expect run_on("stock diary", dyed) == CommandResult {
+    exit_code: 1,
+    stderr: "costumes: line 37: a step can't have a # in it, and its comment needs a space "
+      + "on each side of the #\n",
+  }
+}
