@@ -104,6 +104,36 @@ test "a character that can't be seen makes no difference, unless it could reorde
   }
 }
 
+fn step_in(line: Str) -> Step {
+  book = parse("material satin cm\ntrimming stone each\ndesign a\npart skirt\n{line}")
+  book.designs["a"].cards[0].steps[0]
+}
+
+test "whatever sign a step's words have, the step is read whole or refused" {
+  start = each("step stones", "permanent step stones")
+  for code in 0x21..=0x7e {
+    sign = Char(u8(code))
+    for word in ["{sign}12", "no{sign}12", "no{sign}"] {
+      expect step_in("{start}: 20 stone {word}, 5 satin") fails BadLine { line: 5, .. }
+
+      line = "{start} color {word}: 20 stone, 5 satin"
+      if sign is '#' | ':' {
+        expect step_in(line) fails BadLine { line: 5, .. }
+      } else {
+        expect step_in(line).pattern.replace(" ", "") == "color{word}"
+        expect step_in(line).amounts == stones.amounts
+      }
+    }
+  }
+}
+
+test "a step can have a comment, and other lines need no spaces around theirs" {
+  comment = each(" #", " # was #12: 5 satin", "\t#\u{a0}note")
+  expect step_in("step sew zigzag{comment}") == zigzag
+  expect step_in("#step cut\nstep sew zigzag") == zigzag
+  expect parse("week 1#first\norder M 10 #rush") == parse("week 1\norder M 10")
+}
+
 // Here a semicolon ends a line.
 fn mistake_in(lines: Str) -> Text {
   _ = parse(lines.replace(";", "\n")) catch e { return "{e.line}: {e.message}" }
