@@ -37,7 +37,7 @@ Build it with `stet build`, which needs Python 3.11 or later and a C compiler. T
 It exits with 1 if the diary has a mistake or lacks the named design, with 2 for a wrong option or a file that can't be read, and with 3 if output was lost. It changes no file.
 
 ## The diary
-The diary is UTF-8 text, in the order that things happened. `#` begins a comment, a name is one word, and indenting is optional. Materials and designs can be written anywhere before their first use.
+The diary is UTF-8 text, in the order that things happened. `#` begins a comment, a name is one word, and indenting is optional. Materials and designs can be written anywhere before their first use. After a step, a comment's `#` needs a space on each side, so that a pattern such as `cor #12` is refused and not cut short.
 
 | Line | Meaning |
 |-|-|

@@ -40,6 +40,11 @@ pub fn parse(text: Str) -> Diary {
     if keyword is not "part" | "drop" | "step" | "permanent" { reader.end_design() }
     if keyword is "part" | "drop" { reader.end_part() }
     reader.line = index + 1
+    if keyword is "step" | "permanent" and has_unclear_comment(line) {
+      message = "a step can't have a # in it, and its comment needs a space on each side of the #"
+      fail BadLine { line: reader.line, message }
+    }
+
     reader.read_line(words) catch e { fail BadLine { line: reader.line, message: e.message } }
   }
 
@@ -60,6 +65,11 @@ pub fn normalize(text: Str) -> Text {
 
 // Editors have several ways to end a line, and a comment mustn't run on past any of them.
 fn ends_line(c: Char) -> Bool { c is '\n'..='\r' | '\u{85}' | '\u{2028}' | '\u{2029}' }
+
+// In "step dye color #12: 5 ink", the # may be meant as part of the pattern.
+fn has_unclear_comment(line: Str) -> Bool {
+  unicode.words(line).first_where(word => word.has('#')) is some(word) and word != "#"
+}
 
 type Reader {
   diary: Diary = Diary {},
