@@ -233,3 +233,11 @@ test "a color's number isn't taken for a comment" with scenarios {
       + "on each side of the #\n",
   }
 }
+
+test "a revision can declare its new material just above the step that takes it" with scenarios {
+  beaded = "design beaded\npart cape\ntrimming bead each\nstep beads: 3 bead\napprove beaded"
+  outcome = run_on("stock diary", beaded)
+  expect outcome.stderr == ""
+  expect outcome.stdout.lines()[4].words().list()
+    == ["bead", "each", "0", "0", "0", "0", "30", "30", "0"]
+}
