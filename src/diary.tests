@@ -134,6 +134,18 @@ test "a step can have a comment, and other lines need no spaces around theirs" {
   expect parse("week 1#first\norder M 10 #rush") == parse("week 1\norder M 10")
 }
 
+test "a material can be declared anywhere before its first use" {
+  declaration = "{each("material", "trimming")} bead each"
+  lines = every_line.lines() + ["receive 3 bead"]
+  at_top = parse("{declaration}\n{lines.join("\n")}")
+  for at in 0..lines.size {
+    moved = parse((lines[..at] + [declaration[..]] + lines[at..]).join("\n"))
+    expect moved.materials == at_top.materials and moved.designs == at_top.designs
+    expect moved.weeks[0].entries.map(entry => entry.event)
+      == at_top.weeks[0].entries.map(entry => entry.event)
+  }
+}
+
 // Here a semicolon ends a line.
 fn mistake_in(lines: Str) -> Text {
   _ = parse(lines.replace(";", "\n")) catch e { return "{e.line}: {e.message}" }
