@@ -37,7 +37,7 @@ pub fn parse(text: Str) -> Diary {
     spaced = line.cut('#').0.replace(",", " , ").replace(":", " : ")
     words = unicode.words(spaced)
     keyword = words.first() else continue
-    if keyword is not "part" | "drop" | "step" | "permanent" { reader.end_design() }
+    if not can_be_in_design(keyword) { reader.end_design() }
     if keyword is "part" | "drop" { reader.end_part() }
     reader.line = index + 1
     if keyword is "step" | "permanent" and has_unclear_comment(line) {
@@ -65,6 +65,10 @@ pub fn normalize(text: Str) -> Text {
 
 // Editors have several ways to end a line, and a comment mustn't run on past any of them.
 fn ends_line(c: Char) -> Bool { c is '\n'..='\r' | '\u{85}' | '\u{2028}' | '\u{2029}' }
+
+fn can_be_in_design(keyword: Str) -> Bool {
+  keyword is "part" | "drop" | "step" | "permanent" | "material" | "trimming"
+}
 
 // In "step dye color #12: 5 ink", the # may be meant as part of the pattern.
 fn has_unclear_comment(line: Str) -> Bool {
