@@ -72,6 +72,7 @@ The proofs hold for any state of the workshop. They begin once the diary has bee
 | | Proved | Only tested |
 |-|-|-|
 | Outfits | A size's complete outfits are as many as its scarcest part has pieces in that size with exactly the approved steps. | Putting them in the comparison |
+| Orders | An `order` line that's accepted adds its outfits to its own size, and no other line changes an order. | That the command accepts each valid one |
 | Approvals | An approval puts its cards in force, and changes no other part's card, no order and no piece. | Finding the design by its name, and `--if-approved` |
 | Verdicts | A revision doesn't change the verdict on a piece that hasn't reached the changed step. Rework goes back to the first changed step and no further. No verdict undoes a permanent step, or gives up a wanted piece that undoing could save. | The count of the pieces that have each fate |
 | The rework list | It has each piece that doesn't match the approved design once, with its verdict's fate and steps, and no other piece. An approval never adds a piece that hasn't reached the changed step. | Its order, that neighbors share a line, and the figures for what's still to salvage |

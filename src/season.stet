@@ -52,6 +52,16 @@ fn Season.apply(edit self, event: Event) -> Discarded {
     every name: Text { delivered(name) == quantity_in(amounts, name) }
   }
 
+  // An order adds its outfits to its own size, and a delivery changes no order.
+  claim if succeeds and event is :order(size, outfits) {
+    every other: Text {
+      (@floor.orders.get(other) else 0)
+        == ((old @floor.orders).get(other) else 0) + (if other == size { outfits } else { 0 })
+    }
+  }
+
+  claim if event is :receive(_) { identical(@floor.orders, old @floor.orders) }
+
   claim if event is :approve(approved) { succeeds and is_approval(old @floor, @floor, approved) }
 
   // An entry changes each piece that it names, and no other.
