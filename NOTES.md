@@ -5,6 +5,11 @@
 - **Do the spec's three rules bind the old tracker too?** They're read as binding the command alone. The old tracker's revision handling breaks them, which is why it's replaced, and the comparison shows where.
 - **Can a trimming be saved from under a step that can't be undone,** such as stones under varnish? It's assumed that it can't.
 - **Should trimmings that are waiting to come off reduce a shortage?** They don't, since they aren't stock yet and may be damaged on the way. They're shown beside it.
+- **Should a botched piece be able to give up its trimmings?** It can't, since `undo` is refused unless a revision has sent the step back. The piece can only be discarded, with all that's on it. Allowing it would need a new kind of line, so that a removal that's written twice is still caught.
+- **Should `discard` be refused while the rework list has trimmings to take off that piece?** It's accepted, so a forgotten `undo` loses them with no warning.
+- **Should a corrected figure count as a change of design?** It does. Revising a permanent cut from 150 to 151 cm, or only removing the word `permanent`, gives up every piece that's been cut. `--if-approved` shows this beforehand. The alternative is a way to mark a revision as a correction.
+- **Should the command refuse a likely typing slip that makes a valid line?** It doesn't. `drop Saia` for `saia` drops nothing, `order m 5` begins a new size, and `step plumas 8 pluma`, with no colon, is a pattern that takes no materials. Catching the first two would mean declaring parts and sizes, as materials are.
+- **Is it enough to compare rework lists by their counts?** The old tracker has no piece numbers, so that's what's done, for each part and size. If it sends back five half-made pieces and the command sends back five finished ones, no difference is shown. Counts by stage would show one.
 
 ## Rules that must always hold
 1. An outfit counts as complete only when all its pieces are finished, in one size, to the approved design.
@@ -30,7 +35,6 @@
 - An order can only grow. To lower one, correct its line.
 - A shortage is measured against finishing the whole order.
 - The first line that can't have happened stops the command, with its number and no report. Weeks after `--week` have to be readable, but aren't followed.
-- The old tracker has no piece numbers, so rework lists are compared by their counts for each part and size.
 - A line ends at any of Unicode's line breaks, such as LF, CR or both, and so does a comment.
 - Any kind of space separates words, and invisible characters, such as a soft hyphen, are ignored. Outside a comment, a control character or a mark that changes the text's direction is refused.
 - Names and patterns are case-sensitive.

@@ -57,7 +57,7 @@ The diary is UTF-8 text, in the order that things happened. `#` begins a comment
 | `discard saia M 7` | These pieces were thrown away, and their numbers are free for replacements |
 
 ## Why the trackers differ
-They agree until a design changes. The old one only keeps tallies, and can't tell one piece from another.
+They agree until a part is approved for a second time, which the old one takes as a revision even if nothing has changed. It only keeps tallies, and can't tell one piece from another. So `compare` shows how many pieces each sends back, and equal counts may be of different pieces.
 
 | After a revision | The old tracker | The command |
 |-|-|-|
