@@ -39,15 +39,19 @@ const three_weeks = """
 
   """
 
-// Runs the command on those weeks, with more lines from line 35 on.
-fn run_on(arguments: Str, more_lines: Str = "") -> CommandResult {
+fn run_with_diary(arguments: Str, text: Str) -> CommandResult {
   var outcome = CommandResult {}
   scenarios.run(main, autostart: false, () => {
-    write_file("diary", three_weeks + more_lines)
+    write_file("diary", text)
     outcome = run_command(arguments)
   })
 
   outcome
+}
+
+// Runs the command on those weeks, with more lines from line 35 on.
+fn run_on(arguments: Str, more_lines: Str = "") -> CommandResult {
+  run_with_diary(arguments, three_weeks + more_lines)
 }
 
 test "an approval leaves the trimmings out of stock" with scenarios {
@@ -240,4 +244,45 @@ test "a revision can declare its new material just above the step that takes it"
   expect outcome.stderr == ""
   expect outcome.stdout.lines()[4].words().list()
     == ["bead", "each", "0", "0", "0", "0", "30", "30", "0"]
+}
+
+// Ten skirts are cut, and five have plumes. A test's own lines begin at line 15.
+const ten_skirts = """
+  material cetim cm
+  trimming pluma un
+  design a
+  part saia
+  permanent step corte: 150 cetim
+  step plumas: 8 pluma
+  part capa
+  permanent step corte: 50 cetim
+  week 1
+  order M 10
+  receive 2000 cetim, 40 pluma
+  approve a
+  work saia M 1-10 corte
+  work saia M 1-5 plumas
+
+  """
+
+// Every command has to refuse a diary that goes on with these lines.
+fn expect_refusal(more_lines: Str, message: Str, options: Str = "") {
+  command = each("rework", "stock", "compare", "stages")
+  expect run_with_diary("{command} diary {options}", ten_skirts + more_lines)
+    == CommandResult { exit_code: 1, stderr: "costumes: {message}\n" }
+}
+
+test "a forgotten colon is refused, even in a draft or after --week" with scenarios {
+  revision = """
+    design b
+    part saia
+    permanent step corte 150 cetim
+    step plumas: 10 pluma
+    week 2
+    """
+  expect_refusal(
+    revision + each("\napprove b", ""),
+    "line 17: the colon is missing before 150 cetim",
+    each("", "--week 1"),
+  )
 }
