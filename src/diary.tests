@@ -127,6 +127,37 @@ test "whatever sign a step's words have, the step is read whole or refused" {
   }
 }
 
+test "a step that loses its colon is refused, and never read without its materials" {
+  title = "{each("step", "permanent step")} trim{each("", " waves", " 2 rows", " satin", " a,b")}"
+  first = "{each("1", "150", "007", "+5", "{Int.max_value()}")} {each("satin", "stone")}"
+  amounts = first + each("", ", 3 bead", ",3 bead", " # As before: no change.")
+  expect not step_in("trimming bead each\n{title}: {amounts}").amounts.is_empty()
+  expect step_in("trimming bead each\n{title} {amounts}") fails BadLine {
+    line: 6,
+    message: "the colon is missing before {first}",
+  }
+}
+
+test "a pattern is refused just when it has no colon, and a whole number and then a material" {
+  numbers = ["2", "0", "99999999999999999999"]
+  declared = ["satin", "stone"]
+  words = numbers[..] + declared[..] + ["rows", "Satin", "bead", "1.5", "-2", "2x", "+", ","]
+  (a, b, c) = (each(words), each(words), each(words))
+  pattern = "{a} {b} {c}"
+  for name in ["trim", "2"] {
+    expect step_in("step {name} {pattern}: 100 satin")
+      == Step { name, pattern, amounts: cut.amounts }
+
+    // The bead is declared too late to count.
+    lines = "step {name} {pattern}\ntrimming bead each"
+    if numbers.has(a) and declared.has(b) or numbers.has(b) and declared.has(c) {
+      expect step_in(lines) fails BadLine { line: 5, .. }
+    } else {
+      expect step_in(lines) == Step { name, pattern }
+    }
+  }
+}
+
 test "a step can have a comment, and other lines need no spaces around theirs" {
   comment = each(" #", " # was #12: 5 satin", "\t#\u{a0}note")
   expect step_in("step sew zigzag{comment}") == zigzag
