@@ -56,6 +56,10 @@ The diary is UTF-8 text, in the order that things happened. `#` begins a comment
 | `undo saia M 1-40 plumas damaged 7 pluma` | This step came off. Its trimmings return to stock, less any that were damaged in the whole batch. |
 | `discard saia M 7` | These pieces were thrown away, and their numbers are free for replacements |
 
+### Slips that are refused
+A refusal gives the line's number, and no report. These count in drafts and after `--week` too:
+- **A forgotten colon,** as in `step plumas 10 pluma`. A step with no colon can't have, in its pattern, a whole number directly followed by a material that's declared above it.
+
 ## Why the trackers differ
 They agree until a part is approved for a second time, which the old one takes as a revision even if nothing has changed. It only keeps tallies, and can't tell one piece from another. So `compare` shows how many pieces each sends back, and equal counts may be of different pieces.
 

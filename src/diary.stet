@@ -158,6 +158,11 @@ fn Reader.add_step(edit self, words: [Str], is_permanent: Bool) {
   colon = words.find(":")
   title = words[..colon else words.size]
   name = title.first() else fail Mistake { message: "a step needs a name" }
+  pattern = title[1..]
+  if colon is none and @first_amount_in(pattern) is some(amount) {
+    fail Mistake { message: "the colon is missing before {amount}" }
+  }
+
   amounts = if colon is some(at) { @amounts(words[at + 1..]) } else { [] }
 
   edit draft = @draft else fail Mistake { message: "a step has to be in a part" }
@@ -170,8 +175,18 @@ fn Reader.add_step(edit self, words: [Str], is_permanent: Bool) {
     fail Mistake { message: "{card.part} already has a step named {name}" }
   }
 
-  card.steps.push(Step { name, pattern: title[1..].join(" "), is_permanent, amounts })
+  card.steps.push(Step { name, pattern: pattern.join(" "), is_permanent, amounts })
   @empty_part_line = none
+}
+
+// Finds words that look like an amount, even one that `amounts` would refuse, such as 0 satin.
+fn Reader.first_amount_in(self, words: [Str]) -> Text? {
+  for at in 1..words.size {
+    (number, name) = (words[at - 1], words[at])
+    if is_whole_number(number) and @diary.materials.has(name) { return "{number} {name}" }
+  }
+
+  none
 }
 
 // A card with no steps drops its part, which mustn't happen because its steps were forgotten.
@@ -230,4 +245,9 @@ fn batch(part: Str, size: Str, numbers: Str) -> Batch {
 fn quantity(word: Str) -> Quantity {
   if word.to_int() is some(number) and number > 0 { return number }
   fail Mistake { message: "\"{word}\" isn't a whole number from 1 to {Int.max_value()}" }
+}
+
+fn is_whole_number(word: Str) -> Bool {
+  digits = word.trim_prefix("+")
+  not digits.is_empty() and digits.bytes.all(byte => byte.is_digit())
 }

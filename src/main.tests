@@ -286,3 +286,29 @@ test "a forgotten colon is refused, even in a draft or after --week" with scenar
     each("", "--week 1"),
   )
 }
+
+test "other patterns can have numbers and materials, and a part can be dropped again"
+    with scenarios {
+  revisions = """
+    design b
+    part capa
+    permanent step corte: 50 cetim
+    step franzir 2 fileiras
+    step passar cetim 2
+    step friso 2 cetim: 10 cetim
+    design c
+    drop saia
+    design d
+    drop saia
+    week 2
+    approve b
+    """
+  expect run_with_diary("stock diary", ten_skirts + revisions) == CommandResult {
+    stdout: """
+      Material  Unit  Received  Issued  Salvaged  On hand  Needed  Short  To salvage
+      cetim     cm        2000    1500         0      500     600    100           0
+      pluma     un          40      40         0        0      40     40           0
+
+      """,
+  }
+}
