@@ -312,3 +312,25 @@ test "other patterns can have numbers and materials, and a part can be dropped a
       """,
   }
 }
+
+test "a stray capital in a part is refused" with scenarios {
+  revision = """
+    design b
+    part Saia
+    permanent step corte: 150 cetim
+    step plumas: 10 pluma
+    week 2
+    """
+  expect_refusal(
+    revision + each("\napprove b", ""),
+    "line 16: Saia differs from the earlier saia only in upper and lower case",
+  )
+}
+
+test "a stray capital in a size is refused, even if it's accented or after --week" with scenarios {
+  expect_refusal(
+    "order único 2\nweek 2\norder M 1\norder Único 5",
+    "line 18: Único differs from the earlier único only in upper and lower case",
+    each("", "--week 1"),
+  )
+}
