@@ -227,3 +227,66 @@ test "a damaged diary is read or refused, without a panic" (
 
   _ = parse(text) catch e { expect 1 <= e.line <= with_lf.lines().size }
 }
+
+// Diaries whose lines 2 and 5 both name a part, or both name a size.
+fn naming_twice(first: Str, second: Str) -> List<Text> {
+  [
+    "design a\npart {first}\nstep sew\ndesign b\npart {second}\nstep sew",
+    "week 1\norder {first} 1\norder other 1\nweek 2\norder {second} 1",
+  ]
+}
+
+test "no letter in Unicode makes a new part or size by its case" {
+  for pair in unicode.case_pairs().chunks(2) {
+    names = pair.map(code => unicode.nfc("x{Char.of(u32(code)) else panic("it's assigned")}"))
+    if names[0] == names[1] { continue }
+    for text in naming_twice(names[0], names[1]) {
+      expect parse(text) fails BadLine { line: 5, .. }
+    }
+  }
+}
+
+// Spellings of one word differ only in case.
+table Spelling | typed: Str     | shown: Str | word: Str {
+  lower        | "único"        | "único"    | "único"
+  capital      | "Único"        | "Único"    | "único"
+  split_accent | "U\u{301}nico" | "Único"    | "único"
+  upper        | "ÚNICO"        | "ÚNICO"    | "único"
+  no_accent    | "unico"        | "unico"    | "unico"
+  other_accent | "Ùnico"        | "Ùnico"    | "ùnico"
+  small_m      | "m"            | "m"        | "m"
+  large_m      | "M"            | "M"        | "m"
+}
+
+type Naming = part | order
+
+test "a diary is refused just at the first line that changes the case of a part or a size" (
+  names: List<(Naming, Spelling)>,
+) {
+  var text = "week 1\n"
+  for at, (naming, name) in names {
+    text += match naming {
+      :part => "design d{at}\npart {name.typed}\nstep sew\n"
+      :order => "\norder {name.typed} 1\n\n"
+    }
+  }
+
+  for at, (naming, name) in names {
+    for (earlier_naming, earlier) in names[..at] {
+      if earlier_naming == naming and earlier.word == name.word and earlier.shown != name.shown {
+        expect mistake_in(text)
+          == "{3 * at + 3}: {name.shown} differs from the earlier "
+            + "{earlier.shown} only in upper and lower case"
+        return
+      }
+    }
+  }
+
+  expect parse(text) succeeds
+}
+
+test "only parts and sizes are kept from differing just in case" {
+  expect mistake_in("design a; part hat; step x; part Hat; step x").starts_with("4: Hat differs")
+  expect mistake_in("material x m; material X m; design a; design A; part x; step x; step X")
+    == "none"
+}
