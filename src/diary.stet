@@ -75,11 +75,25 @@ fn has_unclear_comment(line: Str) -> Bool {
   unicode.words(line).first_where(word => word.has('#')) is some(word) and word != "#"
 }
 
+// The names that have been given so far, each under a key that ignores its case.
+type Names { by_key: Map<Text, Text> = Map() }
+
+fn Names.add(edit self, name: Str) {
+  earlier = @by_key.get_or_insert(unicode.name_key(name), name)
+  if earlier != name {
+    fail Mistake {
+      message: "{name} differs from the earlier {earlier} only in upper and lower case",
+    }
+  }
+}
+
 type Reader {
   diary: Diary = Diary {},
   line: Int = 0,
   draft: Design? = none,         // The design whose lines are being read.
   empty_part_line: Int? = none,  // Where its last part began, until that has a step.
+  parts: Names = Names {},       // From the `part` lines of every design, approved or not.
+  sizes: Names = Names {},       // From the `order` lines.
 }
 
 fn Reader.read_line(edit self, words: [Str]) {
@@ -93,13 +107,17 @@ fn Reader.read_line(edit self, words: [Str]) {
     ["design", name] => @begin_design(name)
     ["part", name] => {
       @add_card(name)
+      @parts.add(name)
       @empty_part_line = @line
     }
     ["drop", name] => @add_card(name)
     ["step", _, ..] => @add_step(words[1..], is_permanent: false)
     ["permanent", "step", _, ..] => @add_step(words[2..], is_permanent: true)
     ["week", number] => @begin_week(quantity(number))
-    ["order", size, outfits] => @record(:order(size, quantity(outfits)))
+    ["order", size, outfits] => {
+      @record(:order(size, quantity(outfits)))
+      @sizes.add(size)
+    }
     ["receive", _, ..] => @record(:receive(@amounts(words[1..])))
     ["approve", name] => @record(:approve(@design_named(name)))
     ["work", part, size, numbers, _, ..] =>
