@@ -334,3 +334,12 @@ test "a stray capital in a size is refused, even if it's accented or after --wee
     each("", "--week 1"),
   )
 }
+
+test "a drop that drops nothing is refused, even in a draft or after --week" with scenarios {
+  expect_refusal("design b\ndrop cpa", "line 16: no part named cpa comes before this")
+  expect_refusal(
+    "week 2\ndesign b\ndrop Capa\napprove b",
+    "line 17: no part named Capa comes before this",
+    "--week 1",
+  )
+}
