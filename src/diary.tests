@@ -290,3 +290,37 @@ test "only parts and sizes are kept from differing just in case" {
   expect mistake_in("material x m; material X m; design a; design A; part x; step x; step X")
     == "none"
 }
+
+type Mention = part | drop | order | material | design
+
+test "a drop is accepted just when a part line above it has exactly that name" (
+  mentions: List<(Mention, Spelling)>,
+  dropped: Spelling,
+  position: u8,
+) {
+  // Each takes three lines. A word keeps one spelling, so that the diary has no other mistake.
+  var blocks = List<Text>(), parts = List<Text>(), names = Map<Text, Text>(), used = Set<Text>()
+  drop_at = Int(position) % (mentions.size + 1)
+  for at, (mention, spelling) in mentions {
+    name = names.get_or_insert(spelling.word, spelling.shown)
+    is_first = used.add("{mention} {name}")
+    blocks.push(match mention {
+      :part => "design d{at}\npart {name}\nstep sew\n"
+      :drop if used.has("part {name}") => "design d{at}\ndrop {name}\n\n"
+      :order => "order {name} 1\n\n\n"
+      :material if is_first => "material {name} cm\n\n\n"
+      :design if is_first => "design {name}\n\n\n"
+      else => "\n\n\n"
+    })
+
+    if mention is :part and at < drop_at { parts.push(name) }
+  }
+
+  blocks.insert(drop_at, "design bare\ndrop {dropped.typed}\n")
+  expect mistake_in("week 1\n" + blocks.join(""))
+    == if parts.has(dropped.shown) {
+      "none"
+    } else {
+      "{3 * drop_at + 3}: no part named {dropped.shown} comes before this"
+    }
+}
