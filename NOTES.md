@@ -8,7 +8,6 @@
 - **Should a botched piece be able to give up its trimmings?** It can't, since `undo` is refused unless a revision has sent the step back. The piece can only be discarded, with all that's on it. Allowing it would need a new kind of line, so that a removal that's written twice is still caught.
 - **Should `discard` be refused while the rework list has trimmings to take off that piece?** It's accepted, so a forgotten `undo` loses them with no warning.
 - **Should a corrected figure count as a change of design?** It does. Revising a permanent cut from 150 to 151 cm, or only removing the word `permanent`, gives up every piece that's been cut. `--if-approved` shows this beforehand. The alternative is a way to mark a revision as a correction.
-- **Should the command refuse a likely typing slip that makes a valid line?** It doesn't. `drop Saia` for `saia` drops nothing.
 - **Is it enough to compare rework lists by their counts?** The old tracker has no piece numbers, so that's what's done, for each part and size. If it sends back five half-made pieces and the command sends back five finished ones, no difference is shown. Counts by stage would show one.
 
 ## Rules that must always hold

@@ -60,6 +60,9 @@ The diary is UTF-8 text, in the order that things happened. `#` begins a comment
 A refusal gives the line's number, and no report. These count in drafts and after `--week` too:
 - **A forgotten colon,** as in `step plumas 10 pluma`. A step with no colon can't have, in its pattern, a whole number directly followed by a material that's declared above it.
 - **A stray capital,** as in `part Saia` after `part saia`. Two `part` lines, or two `order` lines, can't give names that differ only in upper and lower case.
+- **A drop that drops nothing,** as in `drop cpa`. A `part` line above it, in any design, has to have exactly that name. A part can be dropped again.
+
+Other misspellings, such as `part sia` for `saia`, can't be told from a new name, and aren't caught.
 
 ## Why the trackers differ
 They agree until a part is approved for a second time, which the old one takes as a revision even if nothing has changed. It only keeps tallies, and can't tell one piece from another. So `compare` shows how many pieces each sends back, and equal counts may be of different pieces.

@@ -171,7 +171,10 @@ fn Model.approval_lines(self, revised: [Text], edit rng: random.Rng) -> Text {
   text + "approve next"
 }
 
-const heading = "material satin u\ntrimming white u\ntrimming gold u\nweek 1\n"
+// Each entry is read alone after these lines. The draft names the parts, so that one can be
+// dropped.
+const heading = "material satin u\ntrimming white u\ntrimming gold u\n"
+  + "design draft\npart skirt\nstep sew\npart hat\nstep sew\nweek 1\n"
 
 fn followed(entries: [Entry]) -> Both {
   var both = Both.new()

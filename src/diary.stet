@@ -87,6 +87,8 @@ fn Names.add(edit self, name: Str) {
   }
 }
 
+fn Names.has(self, name: Str) -> Bool { @by_key.get(unicode.name_key(name)) == name }
+
 type Reader {
   diary: Diary = Diary {},
   line: Int = 0,
@@ -110,7 +112,12 @@ fn Reader.read_line(edit self, words: [Str]) {
       @parts.add(name)
       @empty_part_line = @line
     }
-    ["drop", name] => @add_card(name)
+    ["drop", name] => {
+      @add_card(name)
+      if not @parts.has(name) {
+        fail Mistake { message: "no part named {name} comes before this" }
+      }
+    }
     ["step", _, ..] => @add_step(words[1..], is_permanent: false)
     ["permanent", "step", _, ..] => @add_step(words[2..], is_permanent: true)
     ["week", number] => @begin_week(quantity(number))

@@ -5,6 +5,9 @@ const every_line = """
   material satin cm  # The cloth.
   trimming stone each
 
+  design caped
+    part cape
+      step sew
   design first
     part skirt
       permanent step cut: 100 satin
@@ -28,7 +31,7 @@ test "each kind of line is read" {
   }
 
   week = parse(every_line).weeks[0]
-  expect week.number == 2 and week.entries[0].line == 11
+  expect week.number == 2 and week.entries[0].line == 14
   expect week.entries.map(entry => entry.event) == [
     :order("M", 10),
     :receive([trimming("stone", 40)]),
@@ -187,8 +190,9 @@ test "a mistake in a design names its line" {
   expect mistake_in("design a; design a") == "2: there's already a design named a"
   expect mistake_in("design a; part hat; part cape; step sew") == "2: this part has no steps"
   expect mistake_in("design a; part hat") == "2: this part has no steps"
-  expect mistake_in("design a; drop hat; drop hat") == "3: this design already has hat"
-  expect mistake_in("design a; drop hat; step sew") == "3: hat is dropped, so it can't have steps"
+  dropped = "design a; part hat; step x; design b; drop hat"
+  expect mistake_in("{dropped}; drop hat") == "6: this design already has hat"
+  expect mistake_in("{dropped}; step sew") == "6: hat is dropped, so it can't have steps"
   expect mistake_in("design a; part hat; step x; step x") == "4: hat already has a step named x"
   expect mistake_in("design a; part hat; step x; week 1; step y") == "5: a step has to be in a part"
   expect mistake_in("design a; part hat; step : 1 x") == "3: a step needs a name"
