@@ -55,6 +55,7 @@ The diary is UTF-8 text, in the order that things happened. `#` begins a comment
 | `work saia M 1-40 corte costura` | These pieces had these steps done |
 | `undo saia M 1-40 plumas damaged 7 pluma` | This step came off. Its trimmings return to stock, less any that were damaged in the whole batch. |
 | `discard saia M 7` | These pieces were thrown away, and their numbers are free for replacements |
+| `discard saia M 1-5 lost` | The same, and they really went with all that was on them. Neither line returns anything to stock. |
 
 ### Slips that are refused
 A refusal gives the line's number, and no report. These count in drafts and after `--week` too:

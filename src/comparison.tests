@@ -249,7 +249,7 @@ fn kind_of(event: Event) -> Str {
     :work(_, steps) => if steps.size > 1 { "work several steps" } else { "work" }
     :undo(_, _, [_, ..]) => "damage"
     :undo(_, step, _) => if step == "braid" { "undo several materials" } else { "undo" }
-    :discard(batch) => if batch.pieces() > 1 { "discard several" } else { "discard" }
+    :discard(batch, _) => if batch.pieces() > 1 { "discard several" } else { "discard" }
   }
 }
 

@@ -10,7 +10,7 @@ pub type Event =
   | approve(Design)
   | work(Batch, steps: List<Text>)
   | undo(Batch, step: Text, damaged: List<Amount>)
-  | discard(Batch)
+  | discard(Batch, is_lost: Bool)  // A lost piece really went with all that was on it.
 
 pub data Entry { line: Int, event: Event }
 pub data Week { number: Quantity, entries: List<Entry> = [] }
@@ -132,7 +132,8 @@ fn Reader.read_line(edit self, words: [Str]) {
     ["undo", part, size, numbers, step] => @record(:undo(batch(part, size, numbers), step, []))
     ["undo", part, size, numbers, step, "damaged", ..] =>
       @record(:undo(batch(part, size, numbers), step, @amounts(words[6..])))
-    ["discard", part, size, numbers] => @record(:discard(batch(part, size, numbers)))
+    ["discard", part, size, numbers] => @record(:discard(batch(part, size, numbers), false))
+    ["discard", part, size, numbers, "lost"] => @record(:discard(batch(part, size, numbers), true))
     else => fail Mistake { message: "expected {form_of(words[0])}" }
   }
 }
@@ -150,7 +151,7 @@ table form_of(keyword: Str) -> Str {
   "approve"             => "approve DESIGN"
   "work"                => "work PART SIZE NUMBERS STEP..."
   "undo"                => "undo PART SIZE NUMBERS STEP [damaged AMOUNTS]"
-  "discard"             => "discard PART SIZE NUMBERS"
+  "discard"             => "discard PART SIZE NUMBERS [lost]"
   else                  => "a line that starts with a keyword, such as week, receive, work or undo"
 }
 

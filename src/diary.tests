@@ -22,6 +22,7 @@ const every_line = """
   undo skirt M 2 sew
   undo skirt M 1 stones damaged 4 stone
   discard skirt M 3
+  discard skirt M 1-2 lost
   """
 
 test "each kind of line is read" {
@@ -39,7 +40,8 @@ test "each kind of line is read" {
     :work(skirts(1, 3), ["cut", "sew"]),
     :undo(skirts(2, 2), "sew", []),
     :undo(skirts(1, 1), "stones", [trimming("stone", 4)]),
-    :discard(skirts(3, 3)),
+    :discard(skirts(3, 3), false),
+    :discard(skirts(1, 2), true),
   ]
 }
 
@@ -205,6 +207,8 @@ test "a mistake in a week names its line" {
   expect mistake_in("week 2; week 2") == "2: week 2 can't follow week 2"
   expect mistake_in("week 1; approve a") == "2: no design named a comes before this"
   expect mistake_in("week 1; discard hat M 3-2") == "2: 3-2 runs backward"
+  expect mistake_in("week 1; discard hat M 1 {each("Lost", "lots", "lost 2")}")
+    == "2: expected discard PART SIZE NUMBERS [lost]"
   expect mistake_in("week 1; work hat M 1") == "2: expected work PART SIZE NUMBERS STEP..."
   expect mistake_in("week 1; order M {each("0", "-1", "1.5", "9223372036854775808")}")
     .contains("isn't a whole number")

@@ -343,3 +343,39 @@ test "a drop that drops nothing is refused, even in a draft or after --week" wit
     "--week 1",
   )
 }
+
+// From line 21 on, all ten skirts are given up, and the first five have 40 plumes to salvage.
+const wider_cut = """
+  design b
+  part saia
+  permanent step corte: 160 cetim
+  step plumas: 8 pluma
+  week 2
+  approve b
+
+  """
+
+test "a discard, lost or not, returns nothing to stock" with scenarios {
+  discards = """
+    undo saia M 1-3 plumas damaged 2 pluma
+    discard saia M 1-3
+    discard saia M 4 lost
+    discard saia M 6-8
+    discard saia M 9-10 lost
+    """
+  expect run_with_diary("stock diary", ten_skirts + wider_cut + discards) == CommandResult {
+    stdout: """
+      Material  Unit  Received  Issued  Salvaged  On hand  Needed  Short  To salvage
+      cetim     cm        2000    1500         0      500    2100   1600           0
+      pluma     un          40      40        22       22      80     58           8
+
+      """,
+  }
+}
+
+test "a botched piece can be discarded with the word lost or without it" with scenarios {
+  command = "{each("rework", "stock", "compare", "stages")} diary"
+  plain = run_with_diary(command, ten_skirts + "discard saia M 4-7")
+  expect plain.exit_code == 0 and plain != run_with_diary(command, ten_skirts)
+  expect run_with_diary(command, ten_skirts + "discard saia M 4-7 lost") == plain
+}

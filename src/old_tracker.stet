@@ -32,7 +32,7 @@ pub fn OldTracker.record(edit self, event: Event, discarded: Discarded) {
     :approve(approved) => for card in approved.cards { @approve(card) }
     :work(batch, steps) => for step in steps { @work(batch.part, batch.size, step, batch.pieces()) }
     :undo(batch, step, _) => @undo(batch.part, batch.size, step, batch.pieces())
-    :discard(batch) => for done in discarded {
+    :discard(batch, _) => for done in discarded {
       @discard(batch.part, batch.size, done.map(step => step.name))
     }
   }

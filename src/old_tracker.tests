@@ -29,7 +29,7 @@ test "it counts the pieces at each stage, the outfits and the shortages" {
 test "removals and discards come off its counts" {
   var tracker = halfway()
   tracker.record(:undo(skirts(1, 1), "plumes", []), [])
-  tracker.record(:discard(skirts(5, 6)), [[cut, stones], [cut]])
+  tracker.record(:discard(skirts(5, 6), false), [[cut, stones], [cut]])
   expect tracker.at_each_stage("skirt", "M") == [("cut", 2), ("stones", 3), ("plumes", 1)]
 }
 

@@ -65,7 +65,7 @@ fn Season.apply(edit self, event: Event) -> Discarded {
   claim if event is :approve(approved) { succeeds and is_approval(old @floor, @floor, approved) }
 
   // An entry changes each piece that it names, and no other.
-  claim if event is :work(batch, _) | :undo(batch, _, _) | :discard(batch) {
+  claim if event is :work(batch, _) | :undo(batch, _, _) | :discard(batch, _) {
     changes_only(batch, old @floor, @floor)
   }
 
@@ -87,7 +87,7 @@ fn Season.apply(edit self, event: Event) -> Discarded {
     }
   }
 
-  claim if succeeds and event is :discard(batch) {
+  claim if succeeds and event is :discard(batch, _) {
     every ticket: Ticket {
       if batch.has(ticket) { not @floor.pieces.has(ticket) }
     }
@@ -135,7 +135,7 @@ fn Season.apply(edit self, event: Event) -> Discarded {
       @store.draw(@floor.work(batch, step))
     }
     :undo(batch, step, damaged) => @store.put_back(@floor.undo(batch, step, damaged))
-    :discard(batch) => return @floor.discard(batch)
+    :discard(batch, _) => return @floor.discard(batch)
   }
 
   []
