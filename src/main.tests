@@ -379,3 +379,36 @@ test "a botched piece can be discarded with the word lost or without it" with sc
   expect plain.exit_code == 0 and plain != run_with_diary(command, ten_skirts)
   expect run_with_diary(command, ten_skirts + "discard saia M 4-7 lost") == plain
 }
+
+const undo_or_lose =
+  "has trimmings to salvage: undo plumas next, or end this line with lost if " + "they went with it"
+
+test "a forgotten removal is refused, on a piece that's given up" with scenarios {
+  expect_refusal(
+    wider_cut + "undo saia M 1-3 plumas\ndiscard saia M 1-10",
+    "line 22: saia M 4 {undo_or_lose}",
+  )
+}
+
+test "a forgotten removal is refused, on a piece that's to be reworked" with scenarios {
+  more_plumes = """
+    discard saia M 5
+    design b
+    part saia
+    permanent step corte: 150 cetim
+    step plumas: 10 pluma
+    week 2
+    approve b
+    discard saia M 4
+    """
+  expect_refusal(more_plumes, "line 22: saia M 4 {undo_or_lose}")
+}
+
+test "a forgotten removal counts only in the weeks that are followed" with scenarios {
+  command = "{each("rework", "stock", "compare", "stages")} diary"
+  forgotten = ten_skirts + wider_cut + "week 3\ndiscard saia M 1-10"
+  expect run_with_diary("{command} --week 2", forgotten)
+    == CommandResult { stdout: run_with_diary(command, ten_skirts + wider_cut).stdout }
+  expect run_with_diary("{command} --week 3", forgotten)
+    == CommandResult { exit_code: 1, stderr: "costumes: line 22: saia M 1 {undo_or_lose}\n" }
+}
