@@ -97,8 +97,10 @@ fn Model.undo(edit self, slip: Slip, step: Str, damaged_white: Int) -> Bool {
   @stock["white"] >= white_before
 }
 
-fn Model.discard(edit self, slip: Slip) -> Bool {
+fn Model.discard(edit self, slip: Slip, is_lost: Bool) -> Bool {
   for number in slip.first..=slip.last {
+    off = unpick(@piece(slip.part, slip.size, number), @approved[slip.part]).1
+    if not is_lost and off.sum(letter => letter.white + letter.gold) > 0 { return false }
     if @pieces.swap_remove((slip.part, slip.size, number)) is none { return false }
   }
 
@@ -130,7 +132,10 @@ fn Model.act(edit self, edit rng: random.Rng) -> (Text, Bool) {
       @ordered.get_or_insert(size, 0) += outfits
       ("order {size} {outfits}", true)
     }
-    3..=4 => ("discard {batch}", @discard(slip))
+    3..=4 => {
+      is_lost = rng.below(2) == 0
+      ("discard {batch}{if is_lost { " lost" } else { "" }}", @discard(slip, is_lost))
+    }
     5..=10 => {
       name = stocked[rng.below(stocked.size)]
       @stock[name] += 12
@@ -249,7 +254,8 @@ fn kind_of(event: Event) -> Str {
     :work(_, steps) => if steps.size > 1 { "work several steps" } else { "work" }
     :undo(_, _, [_, ..]) => "damage"
     :undo(_, step, _) => if step == "braid" { "undo several materials" } else { "undo" }
-    :discard(batch, _) => if batch.pieces() > 1 { "discard several" } else { "discard" }
+    :discard(_, true) => "discard as lost"
+    :discard(batch, false) => if batch.pieces() > 1 { "discard several" } else { "discard" }
   }
 }
 
@@ -302,6 +308,7 @@ test "random diaries give the model's refusals, rework, outfits, stock and short
     "approve two parts",
     "damage",
     "discard",
+    "discard as lost",
     "discard several",
     "give_up",
     "order a new size",

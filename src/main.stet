@@ -23,6 +23,9 @@ claim never uses Store.put_back except [Season.apply]
 claim never uses Workshop.work except [Season.apply]
 claim never uses Workshop.undo except [Season.apply]
 
+// Nor can a piece be thrown away, except by a line of the diary.
+claim never uses Workshop.discard except [Season.apply]
+
 // Decides which half-made costumes can continue, need rework or give up their trimmings.
 data Options {
   week: Quantity?,  // stop at the end of week N

@@ -115,6 +115,13 @@ pub proof fn revision_spares(was: Workshop, now: Workshop, approved: Design, tic
   claim times_listed(rework_list(now), ticket) == times_listed(rework_list(was), ticket)
 }
 
+// The pieces that a discard has to spare are just those whose line in the list shows a salvage.
+pub proof fn salvage_is_listed(floor: Workshop, ticket: Ticket) {
+  claim floor.has_salvage(ticket) == any job in rework_list(floor) {
+    job.batch.has(ticket) and any step in job.undo { step.has_trimmings() }
+  }
+}
+
 fn place_in_list(floor: Workshop, ticket: Ticket) -> (Int, Int, Int) {
   part = floor.cards.position(ticket.part) else panic("a started part has a card")
   size = floor.orders.position(ticket.size) else panic("a started piece was ordered")

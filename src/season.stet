@@ -93,6 +93,14 @@ fn Season.apply(edit self, event: Event) -> Discarded {
     }
   }
 
+  // Trimmings that are listed to be salvaged stay where they are, until their removal is recorded
+  // or a line says that they're lost.
+  claim if event is not :undo(_, _, _) | :discard(_, true) {
+    every ticket: Ticket {
+      if (old @floor).has_salvage(ticket) { @floor.done(ticket) == (old @floor).done(ticket) }
+    }
+  }
+
   // The store takes back just the trimmings that came off, less the damage that the entry gives.
   claim if succeeds and event is :undo(_, _, damaged) {
     every name: Text {

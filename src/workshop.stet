@@ -339,6 +339,13 @@ fn less_damage(removed: Totals, damaged: [Amount]) -> Totals {
   sound
 }
 
+// A step that the piece's verdict sends back has a trimming.
+pub spec fn Workshop.has_salvage(self, ticket: Ticket) -> Bool {
+  any step in @done(ticket)[@verdict(ticket).kept..] {
+    any amount in step.amounts { amount.material.is_trimming }
+  }
+}
+
 // Throws the pieces away with whatever is on them, which frees their numbers for new ones. Returns
 // the steps that were on each.
 pub fn Workshop.discard(edit self, batch: Batch) -> List<List<Step>> {
