@@ -6,7 +6,6 @@
 - **Can a trimming be saved from under a step that can't be undone,** such as stones under varnish? It's assumed that it can't.
 - **Should trimmings that are waiting to come off reduce a shortage?** They don't, since they aren't stock yet and may be damaged on the way. They're shown beside it.
 - **Should a botched piece be able to give up its trimmings?** It can't, since `undo` is refused unless a revision has sent the step back. The piece can only be discarded, with all that's on it. Allowing it would need a new kind of line, so that a removal that's written twice is still caught.
-- **Should `discard` be refused while the rework list has trimmings to take off that piece?** It's accepted, so a forgotten `undo` loses them with no warning.
 - **Should a corrected figure count as a change of design?** It does. Revising a permanent cut from 150 to 151 cm, or only removing the word `permanent`, gives up every piece that's been cut. `--if-approved` shows this beforehand. The alternative is a way to mark a revision as a correction.
 - **Is it enough to compare rework lists by their counts?** The old tracker has no piece numbers, so that's what's done, for each part and size. If it sends back five half-made pieces and the command sends back five finished ones, no difference is shown. Counts by stage would show one.
 
@@ -20,6 +19,8 @@
 7. Work takes from the store just what goes on to the pieces, and no more comes back than went out.
 8. An approval changes just the cards that its design sets, and a line changes just the pieces that it names.
 9. The rework list has each piece that's sent back once, and no other.
+10. Trimmings that are listed to be salvaged never leave with a discarded piece unless its line says `lost`.
+11. A discard, lost or not, returns nothing to stock.
 
 ## Other rules
 - A step has changed if its name, pattern, materials, permanence or place in the order has. The order in which its materials are listed doesn't count.
@@ -28,7 +29,7 @@
 - A new last step sends nothing back, but finished pieces aren't complete until they have it.
 - Finished pieces of one size go together whatever their numbers.
 - Work follows the design that's approved at its line, so work to an earlier design has to be written above the approval.
-- `undo` is refused unless the rework list has that step next, which catches a removal that's written twice. A botched piece can be discarded at any time, and whatever is on it is lost.
+- `undo` is refused unless the rework list has that step next, which catches a removal that's written twice.
 - A piece that's given up is undone only as far as its deepest trimming that can be reached. It stays on the list until it's discarded or has no steps left.
 - Every started piece of a dropped part is given up.
 - An order can only grow. To lower one, correct its line.

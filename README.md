@@ -63,6 +63,9 @@ A refusal gives the line's number, and no report. These count in drafts and afte
 - **A stray capital,** as in `part Saia` after `part saia`. Two `part` lines, or two `order` lines, can't give names that differ only in upper and lower case.
 - **A drop that drops nothing,** as in `drop cpa`. A `part` line above it, in any design, has to have exactly that name. A part can be dropped again.
 
+This one counts only in the weeks that are followed:
+- **A forgotten removal.** A `discard` is refused while the rework list has anything to salvage from a piece that it names. The message gives the first such piece, and the step to undo next. Write the `undo` first, or add `lost` if the trimmings really went with the piece. A piece with nothing listed to salvage, such as a botched one, can be discarded with the word or without it.
+
 Other misspellings, such as `part sia` for `saia`, can't be told from a new name, and aren't caught.
 
 ## Why the trackers differ
@@ -85,9 +88,10 @@ The proofs hold for any state of the workshop. They begin once the diary has bee
 | Approvals | An approval puts its cards in force, and changes no other part's card, no order and no piece. | Finding the design by its name, and `--if-approved` |
 | Verdicts | A revision doesn't change the verdict on a piece that hasn't reached the changed step. Rework goes back to the first changed step and no further. No verdict undoes a permanent step, or gives up a wanted piece that undoing could save. | The count of the pieces that have each fate |
 | The rework list | It has each piece that doesn't match the approved design once, with its verdict's fate and steps, and no other piece. An approval never adds a piece that hasn't reached the changed step. | Its order, that neighbors share a line, and the figures for what's still to salvage |
-| `work`, `undo` and `discard` | A line that's accepted makes its change to every piece that it names, and to no other. The workshop accepts `work` on a piece just when it's ordered, matches the design and needs that step next, `undo` just when its verdict has that step next, and `discard` just when it's been started. Its only other refusals are for more damage than came off, and a total that's too large to count. | That the command accepts each line that the workshop and the store accept, takes the lines once and in order, and words a refusal rightly |
+| `work`, `undo` and `discard` | A line that's accepted makes its change to every piece that it names, and to no other. The workshop accepts `work` on a piece just when it's ordered, matches the design and needs that step next, `undo` just when its verdict has that step next, and `discard` just when it's been started, and either the line says `lost` or the piece has nothing listed to salvage. Its only other refusals are for more damage than came off, and a total that's too large to count. | That the command accepts each line that the workshop and the store accept, takes the lines once and in order, and words a refusal rightly, with the right piece and step |
+| Salvage | A piece that has trimmings to salvage on the rework list keeps all its steps, whatever the line, unless that's an `undo` or says `lost`. A discard, lost or not, sends nothing back to the store. | That `lost` is the same as a plain discard to the old tracker |
 | Stock | The store is told to book each delivery in full, and to give out just what goes on to the pieces. It's told to take trimmings back only for a recorded removal, once for each, and is given just those that came off, less the damage. So no more of a material comes back than went out, and none of it is still on a piece. | The store's own arithmetic, what finishing the order needs, and shortages |
 
 Checked on every call: no material is issued until the Python store has said that it has enough.
 
-Also only tested: all of the Python, reading the diary, `--week`, the comparison, printing and the exit codes. Random diaries are checked against a plain model of the workshop. They have patterns, steps with several materials or none, growing orders, designs of two parts, and lines that can't have happened.
+Also only tested: all of the Python, reading the diary (which includes the checks on colons, capitals and drops), `--week`, the comparison, printing and the exit codes. Random diaries are checked against a plain model of the workshop. They have patterns, steps with several materials or none, growing orders, designs of two parts, and lines that can't have happened.

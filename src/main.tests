@@ -404,6 +404,13 @@ test "a forgotten removal is refused, on a piece that's to be reworked" with sce
   expect_refusal(more_plumes, "line 22: saia M 4 {undo_or_lose}")
 }
 
+test "lost pieces leave both trackers, with all that's on them" with scenarios {
+  text = ten_skirts + wider_cut + "discard saia M 1-10 lost"
+  expect run_with_diary("stages diary", text).stdout.lines()[1] == "saia  M     0 corte, 0 plumas"
+  expect run_with_diary("stock diary", text).stdout.lines()[2].words().list()
+    == ["pluma", "un", "40", "40", "0", "0", "80", "80", "0"]
+}
+
 test "a forgotten removal counts only in the weeks that are followed" with scenarios {
   command = "{each("rework", "stock", "compare", "stages")} diary"
   forgotten = ten_skirts + wider_cut + "week 3\ndiscard saia M 1-10"

@@ -41,7 +41,7 @@ test "a new last step sends nothing back, but leaves nothing complete" {
 
 test "the rework list groups consecutive pieces that need the same work" {
   var floor = revised_to([cut, zigzag, white_plumes])
-  _ = floor.discard(skirts(2, 2))
+  _ = floor.discard(skirts(2, 2), is_lost: true)
   expect rework_list(floor) == [
     Job { batch: skirts(1, 1), fate: :rework, undo: [white_plumes, sew] },
     Job { batch: skirts(3, 4), fate: :rework, undo: [white_plumes, sew] },

@@ -143,7 +143,7 @@ fn Season.apply(edit self, event: Event) -> Discarded {
       @store.draw(@floor.work(batch, step))
     }
     :undo(batch, step, damaged) => @store.put_back(@floor.undo(batch, step, damaged))
-    :discard(batch, _) => return @floor.discard(batch)
+    :discard(batch, is_lost) => return @floor.discard(batch, is_lost)
   }
 
   []

@@ -25,6 +25,7 @@ pub type Reason =
   | nothing_to_undo
   | top_step_is(Text)
   | not_started
+  | salvage_first(next_step: Text)
 
 pub data Refusal { ticket: Ticket, reason: Reason }
 
@@ -39,6 +40,7 @@ pub Refusal is Shown {
       :nothing_to_undo => "has nothing to undo"
       :top_step_is(name) => "needs {name} undone next"
       :not_started => "hasn't been started"
+      :salvage_first(name) => "has trimmings to salvage: undo {name} next, or end this line with lost if they went with it"
     }
 
     "{@ticket.part} {@ticket.size} {@ticket.number} {why}"
@@ -346,11 +348,19 @@ pub spec fn Workshop.has_salvage(self, ticket: Ticket) -> Bool {
   }
 }
 
+// The piece has been started, and either it's lost or it has nothing to salvage.
+spec fn Workshop.can_discard(self, ticket: Ticket, is_lost: Bool) -> Bool {
+  @pieces.has(ticket) and (is_lost or not @has_salvage(ticket))
+}
+
 // Throws the pieces away with whatever is on them, which frees their numbers for new ones. Returns
 // the steps that were on each.
-pub fn Workshop.discard(edit self, batch: Batch) -> List<List<Step>> {
+pub fn Workshop.discard(edit self, batch: Batch, is_lost: Bool) -> List<List<Step>> {
   claim changes_only(batch, old self, self)
-  claim fails == any ticket: Ticket { batch.has(ticket) and not (old @pieces).has(ticket) }
+  claim fails == any ticket: Ticket {
+    batch.has(ticket) and not (old self).can_discard(ticket, is_lost)
+  }
+
   claim fails or every ticket: Ticket {
     if batch.has(ticket) { not @pieces.has(ticket) }
   }
@@ -369,7 +379,7 @@ pub fn Workshop.discard(edit self, batch: Batch) -> List<List<Step>> {
   for offset in 0..batch.pieces() {
     invariant every ticket: Ticket {
       if batch.has(ticket) and ticket.number < batch.first + offset {
-        (old @pieces).has(ticket) and not @pieces.has(ticket)
+        (old self).can_discard(ticket, is_lost) and not @pieces.has(ticket)
       } else {
         @pieces.get(ticket) == (old @pieces).get(ticket)
       }
@@ -379,9 +389,22 @@ pub fn Workshop.discard(edit self, batch: Batch) -> List<List<Step>> {
       and every at, done in discarded { done == (old self).done(batch.ticket(batch.first + at)) }
 
     ticket = batch.ticket(batch.first + offset)
+    if not is_lost and @next_to_salvage(ticket) is some(name) {
+      fail Refusal { ticket, reason: :salvage_first(name) }
+    }
+
     done = @pieces.swap_remove(ticket) else fail Refusal { ticket, reason: :not_started }
     discarded.push(done)
   }
 
   discarded
+}
+
+// If the piece has trimmings to salvage, names its top step, which has to come off first even if it
+// has none itself.
+fn Workshop.next_to_salvage(self, ticket: Ticket) -> Text? {
+  claim (result is not none) == @has_salvage(ticket)
+
+  steps = @to_undo(ticket)
+  if steps.any(step => step.has_trimmings()) { steps.last()?.name } else { none }
 }

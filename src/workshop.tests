@@ -1,6 +1,6 @@
 import ./samples {
-  cut, design_of, gold_plumes, halfway, sew, short_cut, skirts, stones, trimming, white_plumes,
-  zigzag,
+  cut, design_of, gold_plumes, halfway, sew, short_cut, skirts, stones, trimming, varnish,
+  white_plumes, zigzag,
 }
 
 test "work takes each piece's materials" {
@@ -74,9 +74,33 @@ test "steps come off last first, and only their trimmings are salvaged" {
 
 test "a discarded piece's number is free for a new one" {
   var floor = halfway()
-  expect floor.discard(skirts(6, 7)) == [[cut, sew], [cut]]
-  expect floor.discard(skirts(7, 7)) fails Refusal { reason: :not_started, .. }
+  expect floor.discard(skirts(6, 7), is_lost: false) == [[cut, sew], [cut]]
+  expect floor.discard(skirts(7, 7), is_lost: false) fails Refusal { reason: :not_started, .. }
   expect floor.work(skirts(6, 7), "cut") == Map.of_pairs([("satin", 200)])
+}
+
+test "a refused discard names the first piece with something to salvage, and its top step" {
+  var floor = halfway()
+  floor.approve(design_of("skirt", [cut, sew, white_plumes, Step { name: "hem" }]))
+  _ = floor.work(skirts(2, 3), "hem")
+  floor.approve(design_of("skirt", [each(cut, short_cut), sew, gold_plumes]))
+  _ = floor.undo(skirts(1, 1), "plumes", [])
+  expect floor.discard(skirts(1, 8), is_lost: false) fails Refusal {
+    ticket: Ticket { part: "skirt", size: "M", number: 2 },
+    reason: :salvage_first("hem"),
+  }
+}
+
+test "trimmings that aren't listed to be salvaged don't stop a discard" {
+  var floor = halfway()
+  top = each(Step { name: "hem" }, varnish)
+  floor.approve(design_of("skirt", [cut, sew, white_plumes, top]))
+  _ = floor.work(skirts(1, 1), top.name)
+
+  // The hem is sent back and the plumes stay, or the varnish seals them on a piece that's given up.
+  floor.approve(design_of("skirt", [cut, sew, white_plumes]))
+  expect floor.verdict(skirts(1, 1).ticket(1)).fate is not :carry_on
+  expect floor.discard(skirts(1, 8), is_lost: false).size == 8
 }
 
 test "a piece that was nothing but trimmings can be discarded once they're off" {
@@ -86,7 +110,7 @@ test "a piece that was nothing but trimmings can be discarded once they're off" 
   _ = floor.work(skirts(1, 1), "plumes")
   floor.approve(design_of("skirt", []))
   _ = floor.undo(skirts(1, 1), "plumes", [])
-  expect floor.discard(skirts(1, 1)).size == 1
+  expect floor.discard(skirts(1, 1), is_lost: false).size == 1
 }
 
 test "a batch can end at the largest number" {
@@ -97,5 +121,5 @@ test "a batch can end at the largest number" {
   expect floor.work(last_two, "plumes") == Map.of_pairs([("white", 12)])
   floor.approve(design_of("skirt", [gold_plumes]))
   expect floor.undo(last_two, "plumes", []) == Map.of_pairs([("white", 12)])
-  expect floor.discard(last_two).size == 2
+  expect floor.discard(last_two, is_lost: false).size == 2
 }
