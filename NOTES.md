@@ -1,15 +1,11 @@
 # Notes
 
 ## Open questions
-- **Does "keeps the materials store" mean that the Python store stays in use?** It's read that way. The command has no stock figures of its own, and asks the Python store for them.
-- **Do the spec's three rules bind the old tracker too?** They're read as binding the command alone. The old tracker's revision handling breaks them, which is why it's replaced, and the comparison shows where.
-- **Can a trimming be saved from under a step that can't be undone,** such as stones under varnish? It's assumed that it can't.
-- **Should trimmings that are waiting to come off reduce a shortage?** They don't, since they aren't stock yet and may be damaged on the way. They're shown beside it.
-- **Should a botched piece be able to give up its trimmings?** It can't, since `undo` is refused unless a revision has sent the step back. The piece can only be discarded, with all that's on it. Allowing it would need a new kind of line, so that a removal that's written twice is still caught.
-- **Should a corrected figure count as a change of design?** It does. Revising a permanent cut from 150 to 151 cm, or only removing the word `permanent`, gives up every piece that's been cut. `--if-approved` shows this beforehand. The alternative is a way to mark a revision as a correction.
-- **Is it enough to compare rework lists by their counts?** The old tracker has no piece numbers, so that's what's done, for each part and size. If it sends back five half-made pieces and the command sends back five finished ones, no difference is shown. Counts by stage would show one.
+None.
 
 ## Rules that must always hold
+These bind the command, and not the old tracker, whose revision handling breaks the first three.
+
 1. An outfit counts as complete only when all its pieces are finished, in one size, to the approved design.
 2. Salvaged trimmings return to stock exactly once, and only after their removal is recorded.
 3. A revision never sends back a piece that hasn't reached the changed step.
@@ -23,6 +19,10 @@
 11. A discard, lost or not, returns nothing to stock.
 
 ## Other rules
+- The command has no stock figures of its own, and asks the Python store for them.
+- Nothing is salvaged from under a permanent step.
+- Nothing is salvaged from a botched piece, unless a revision has sent it back too. It's discarded with all that's on it.
+- Trimmings that are waiting to come off aren't stock, and don't reduce a shortage. They're shown beside it.
 - A step has changed if its name, pattern, materials, permanence or place in the order has. The order in which its materials are listed doesn't count.
 - Whether a step can be undone goes by the design that it was done under, even if a revision changes its permanence.
 - A piece matches a design by its steps, whichever revision it was made under. So approving an earlier design again takes the pieces that still match it off the rework list.

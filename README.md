@@ -57,6 +57,8 @@ The diary is UTF-8 text, in the order that things happened. `#` begins a comment
 | `discard saia M 7` | These pieces were thrown away, and their numbers are free for replacements |
 | `discard saia M 1-5 lost` | The same, and they really went with all that was on them. Neither line returns anything to stock. |
 
+Correct a mistyped figure in its own line. In a revision, a changed figure is a change of design, so revising a permanent cut from 150 to 151 cm gives up every piece that's been cut.
+
 ### Slips that are refused
 A refusal gives the line's number, and no report. These count in drafts and after `--week` too:
 - **A forgotten colon,** as in `step plumas 10 pluma`. A step with no colon can't have, in its pattern, a whole number directly followed by a material that's declared above it.
