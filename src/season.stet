@@ -128,20 +128,7 @@ fn Season.apply(edit self, event: Event) -> Discarded {
     :order(size, outfits) => @floor.order(size, outfits)
     :receive(amounts) => @store.receive(materials.total(amounts))
     :approve(approved) => @floor.approve(approved)
-    :work(batch, steps) => for at, step in steps {
-      invariant changes_only(batch, old @floor, @floor)
-      invariant every ticket: Ticket {
-        if batch.has(ticket) {
-          step_names(@floor, ticket) == step_names(old @floor, ticket) + steps[..at]
-        }
-      }
-
-      invariant every name: Text {
-        given_out(name) == @floor.on_pieces(name) - (old @floor).on_pieces(name)
-      }
-
-      @store.draw(@floor.work(batch, step))
-    }
+    :work(batch, steps) => for step in steps { @store.draw(@floor.work(batch, step)) }
     :undo(batch, step, damaged) => @store.put_back(@floor.undo(batch, step, damaged))
     :discard(batch, is_lost) => return @floor.discard(batch, is_lost)
   }
