@@ -40,7 +40,8 @@ pub Refusal is Shown {
       :nothing_to_undo => "has nothing to undo"
       :top_step_is(name) => "needs {name} undone next"
       :not_started => "hasn't been started"
-      :salvage_first(name) => "has trimmings to salvage: undo {name} next, or end this line with lost if they went with it"
+      :salvage_first(name) => "has trimmings to salvage: undo {name} next, "
+        + "or end this line with lost if they went with it"
     }
 
     "{@ticket.part} {@ticket.size} {@ticket.number} {why}"
