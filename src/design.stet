@@ -32,7 +32,17 @@ pub fn Step.has_trimmings(self) -> Bool {
 }
 
 // A card with no steps drops its part from the outfit.
-pub data Card { part: Text, steps: List<Step> }
+pub data Card {
+  part: Text,
+  steps: List<Step>,
+  by_size: Map<Text, List<Step>> = Map(),  // All the steps of each size that has its own amounts.
+}
+
+pub fn Card.steps_for(self, size: Str) -> [Step] {
+  claim if @by_size.has(size) { result == @by_size[size] } else { result == @steps }
+
+  @by_size.get(size) else @steps
+}
 
 // A revision is a design too, with cards for just the parts that it changes.
 pub data Design { name: Text, cards: List<Card> }

@@ -1,6 +1,6 @@
 """The Python side of old_tracker.stet."""
 from stet import TooLarge_
-from tracker.board import Board
+from tracker.board import Board, Card
 from tracker.line import Stage
 
 LARGEST_INT = 2**63 - 1
@@ -12,6 +12,10 @@ def stage_of(step):
         materials={each.material.name: each.quantity for each in step.amounts},
         trimmings={each.material.name: each.quantity for each in step.amounts if each.material.is_trimming},
     )
+
+
+def stages_of(steps):
+    return [stage_of(step) for step in steps]
 
 
 class OldTracker:
@@ -29,7 +33,8 @@ class OldTracker:
         self.board.store.receive(totals)
 
     def approve(self, card):
-        self.board.approve(card.part, [stage_of(step) for step in card.steps])
+        by_size = {size: stages_of(steps) for size, steps in card.by_size.items()}
+        self.board.approve(card.part, Card(stages_of(card.steps), by_size))
 
     def work(self, part, size, step, pieces):
         self.board.work(part, size, step, pieces)

@@ -1,6 +1,9 @@
 // These pin down what the real Python tracker does, faults included.
 import ./design { Step }
-import ./samples { cut, design_of, gold_plumes, satin, sew, skirts, stones, trimming, white_plumes }
+import ./samples {
+  cut, design_of, g_skirts, gold_plumes, satin, sew, short_cut, with_own_g, skirts, stones,
+  trimming, white_plumes,
+}
 
 // Ten skirts are ordered. Two are finished, three more have their stones, and three more are cut.
 fn halfway() -> OldTracker {
@@ -48,4 +51,17 @@ test "each revision books the same trimmings in, before any has come off" {
   expect tracker.shortages()["stone"] == 160 - 60
   tracker.revise([cut, sew, stones, gold_plumes])
   expect tracker.shortages()["stone"] == 160 - 120
+}
+
+test "it budgets each size's own amounts, and a change to one size sends back the others too" {
+  var tracker = halfway()
+  tracker.approve(
+    with_own_g([cut, stones, white_plumes], [short_cut, stones, gold_plumes]).cards[0]
+  )
+  expect tracker.sent_back("skirt", "M") == 6
+
+  tracker.record(:order("G", 2), [])
+  tracker.record(:work(g_skirts(1, 1), ["cut"]), [])
+  expect tracker.shortages()["gold"] == 12
+  expect tracker.shortages()["satin"] == 8 * 105 + 2 * 85 - 225
 }

@@ -7,31 +7,33 @@ import ./workshop { Batch, Ticket, Workshop, is_approval }
 // Any finished pieces of one size go together, whatever their numbers.
 pub fn complete_outfits(floor: Workshop, size: Str) -> Int {
   // Each outfit has a piece of its own for every part.
-  claim every part, card in floor.cards {
-    card.is_empty() or result <= matching_pieces(floor, part, size, card)
+  claim every part, _ in floor.cards {
+    floor.card(part, size).is_empty() or result <= matching_pieces(floor, part, size)
   }
 
   // No outfit is missed, and there are none without a design.
-  claim if floor.cards.all((_, card) => card.is_empty()) {
+  claim if floor.cards.all((part, _) => floor.card(part, size).is_empty()) {
     result == 0
   } else {
-    any part, card in floor.cards {
-      not card.is_empty() and result == matching_pieces(floor, part, size, card)
+    any part, _ in floor.cards {
+      not floor.card(part, size).is_empty() and result == matching_pieces(floor, part, size)
     }
   }
 
-  finished = floor.cards.entry_list().filter(card => not card.value.is_empty()).map(card => {
-    floor.pieces.count((ticket, done) => {
-      ticket.part == card.key and ticket.size == size and done == card.value
-    })
-  })
-
-  finished.min() else 0
+  parts = floor.cards.keys().filter(part => not floor.card(part, size).is_empty())
+  parts.map(part => finished_pieces(floor, part, size)).min() else 0
 }
 
-spec fn matching_pieces(floor: Workshop, part: Str, size: Str, card: [Step]) -> Int {
+fn finished_pieces(floor: Workshop, part: Str, size: Str) -> Int {
+  claim result == matching_pieces(floor, part, size)
+
+  card = floor.card(part, size)
+  floor.pieces.count((ticket, done) => ticket.part == part and ticket.size == size and done == card)
+}
+
+spec fn matching_pieces(floor: Workshop, part: Str, size: Str) -> Int {
   floor.pieces.entry_list().count(piece => {
-    piece.key.part == part and piece.key.size == size and piece.value == card
+    piece.key.part == part and piece.key.size == size and piece.value == floor.card(part, size)
   })
 }
 
@@ -90,7 +92,7 @@ spec fn times_listed(jobs: [Job], ticket: Ticket) -> Int {
 
 // All of the piece's steps are the approved card's first ones.
 spec fn matches_card(floor: Workshop, ticket: Ticket) -> Bool {
-  agree(floor.done(ticket), floor.card(ticket.part), floor.done(ticket).size)
+  agree(floor.done(ticket), floor.card(ticket.part, ticket.size), floor.done(ticket).size)
 }
 
 // For each of its pieces, the job has the verdict's fate, and the steps that the verdict doesn't
@@ -109,7 +111,12 @@ spec fn follows_verdicts(job: Job, floor: Workshop) -> Bool {
 pub proof fn revision_spares(was: Workshop, now: Workshop, approved: Design, ticket: Ticket) {
   require is_approval(was, now, approved)
   require every card in approved.cards {
-    card.part != ticket.part or agree(card.steps, was.card(ticket.part), was.done(ticket).size)
+    card.part != ticket.part
+      or agree(
+        card.steps_for(ticket.size),
+        was.card(ticket.part, ticket.size),
+        was.done(ticket).size,
+      )
   }
 
   claim times_listed(rework_list(now), ticket) == times_listed(rework_list(was), ticket)
@@ -140,13 +147,13 @@ pub fn still_to_salvage(floor: Workshop) -> Totals {
 // The materials that it would take to finish the order, with its rework and its replacements.
 pub fn still_needed(floor: Workshop) -> Totals {
   var needed = List<Amount>()
-  for part, card in floor.cards {
+  for part, _ in floor.cards {
     for size, ordered in floor.orders {
       started = floor.pieces.filter_map((ticket, _) => {
         if ticket.part == part and ticket.size == size { usable_steps(floor, ticket) } else { none }
       })
 
-      for at, step in card {
+      for at, step in floor.card(part, size) {
         needed.append(materials.times(step.amounts, ordered - started.count(usable => usable > at)))
       }
     }

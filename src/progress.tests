@@ -1,5 +1,6 @@
 import ./samples {
-  cut, design_of, gold_plumes, halfway, sew, short_cut, skirts, stones, white_plumes, zigzag,
+  cut, design_of, g_skirts, with_own_g, gold_plumes, halfway, sew, short_cut, skirts, stones,
+  white_plumes, zigzag,
 }
 
 fn revised_to(steps: [Step]) -> Workshop {
@@ -61,4 +62,17 @@ test "a need that's too large to count is a failure" {
   var floor = halfway()
   floor.order("G", Int.max_value())
   expect still_needed(floor) fails TooLarge {}
+}
+
+test "work, needs and verdicts go by each size's own amounts" {
+  var floor = halfway()
+  floor.approve(with_own_g([cut, sew, white_plumes], [short_cut, sew, gold_plumes]))
+  floor.order("G", 2)
+  expect floor.work(g_skirts(1, 1), "cut") == Map.of_pairs([("satin", 80)])
+  expect still_needed(floor) == Map.of_pairs([("satin", 280), ("white", 36), ("gold", 12)])
+  expect rework_list(floor).is_empty()
+
+  floor.approve(design_of("skirt", [cut, sew, white_plumes]))
+  expect rework_list(floor) == [Job { batch: g_skirts(1, 1), fate: :give_up, undo: [] }]
+  expect complete_outfits(floor, "M") == 4
 }

@@ -88,9 +88,9 @@ fn section(heading: Str, rows: [Row]) -> List<List<Text>> {
 
 pub fn stages(both: Both) -> Text {
   var rows: List<List<Text>> = [["Part", "Size", "Pieces at each stage"]]
-  for part, card in both.season.floor.cards {
-    if card.is_empty() { continue }
+  for part, _ in both.season.floor.cards {
     for size, _ in both.season.floor.orders {
+      if both.season.floor.card(part, size).is_empty() { continue }
       counts = both.tracker.at_each_stage(part, size).map(((stage, pieces)) => "{pieces} {stage}")
       rows.push([part, size, counts.join(", ")])
     }

@@ -24,6 +24,17 @@ pub fn design_of(part: Str, steps: [Step]) -> Design {
   Design { name: "test", cards: [Card { part, steps }] }
 }
 
+// A design whose skirt has other steps in size G.
+pub fn with_own_g(steps: [Step], g_steps: [Step]) -> Design {
+  var sized = design_of("skirt", steps)
+  sized.cards[0].by_size["G"] = g_steps
+  sized
+}
+
+pub fn g_skirts(first: Quantity, last: Quantity) -> Batch {
+  Batch { part: "skirt", size: "G", first, last }
+}
+
 pub fn skirts(first: Quantity, last: Quantity) -> Batch {
   Batch { part: "skirt", size: "M", first, last }
 }

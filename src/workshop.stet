@@ -1,5 +1,5 @@
 // The workshop floor: what's ordered, what's approved, and the steps that are on each piece.
-import ./design { Design, Step }
+import ./design { Card, Design, Step }
 import ./materials { Amount, Quantity, TooLarge, Totals, quantity_in }
 import ./revision { Verdict, agree }
 
@@ -58,8 +58,8 @@ pub TooManyDamaged is Shown {
 
 // A batch that's refused may be left partly recorded, so a refusal has to end the run.
 pub type Workshop {
-  pub readonly orders: Map<Text, Quantity>,   // Outfits, by size.
-  pub readonly cards: Map<Text, List<Step>>,  // The approved steps, by part.
+  pub readonly orders: Map<Text, Quantity>,  // Outfits, by size.
+  pub readonly cards: Map<Text, Card>,       // What's approved, by part.
   // A piece that hasn't been started is left out.
   pub readonly pieces: Map<Ticket, List<Step>>,
 }
@@ -71,10 +71,10 @@ pub type Workshop {
 pub fn Workshop.new() -> Workshop { Workshop { orders: Map(), cards: Map(), pieces: Map() } }
 
 // Other claims are stated with these three, so each has a claim of its own to catch a slip in it.
-pub fn Workshop.card(self, part: Str) -> [Step] {
-  claim if @cards.has(part) { result == @cards[part] } else { result.is_empty() }
+pub fn Workshop.card(self, part: Str, size: Str) -> [Step] {
+  claim if @cards.has(part) { result == @cards[part].steps_for(size) } else { result.is_empty() }
 
-  @cards.get(part) else []
+  if @cards.get(part) is some(card) { card.steps_for(size) } else { [] }
 }
 
 pub fn Workshop.done(self, ticket: Ticket) -> [Step] {
@@ -84,9 +84,9 @@ pub fn Workshop.done(self, ticket: Ticket) -> [Step] {
 }
 
 pub fn Workshop.verdict(self, ticket: Ticket) -> Verdict {
-  claim result == revision.judge(@pieces.get(ticket) else [], @cards.get(ticket.part) else [])
+  claim result == revision.judge(@pieces.get(ticket) else [], @card(ticket.part, ticket.size))
 
-  revision.judge(@done(ticket), @card(ticket.part))
+  revision.judge(@done(ticket), @card(ticket.part, ticket.size))
 }
 
 pub fn Workshop.order(edit self, size: Str, outfits: Quantity) {
@@ -107,7 +107,7 @@ pub fn Workshop.order(edit self, size: Str, outfits: Quantity) {
 pub fn Workshop.approve(edit self, approved: Design) {
   claim is_approval(old self, self, approved)
 
-  for card in approved.cards { @cards[card.part] = card.steps }
+  for card in approved.cards { @cards[card.part] = card }
 }
 
 // The design's cards are in force, and the other parts' cards, the orders and the pieces are as
@@ -115,7 +115,7 @@ pub fn Workshop.approve(edit self, approved: Design) {
 pub spec fn is_approval(was: Workshop, now: Workshop, approved: Design) -> Bool {
   identical(now.orders, was.orders) and identical(now.pieces, was.pieces) and every part: Text {
     if approved.cards.last_where(card => card.part == part) is some(card) {
-      now.cards.get(part) == card.steps
+      now.cards.get(part) == card
     } else {
       now.cards.get(part) == was.cards.get(part)
     }
@@ -141,7 +141,7 @@ pub spec fn changes_only(batch: Batch, was: Workshop, now: Workshop) -> Bool {
 
 // The piece is ordered and matches the approved card, whose next step has this name.
 spec fn Workshop.can_work(self, ticket: Ticket, step_name: Str) -> Bool {
-  (done, card) = (@done(ticket), @card(ticket.part))
+  (done, card) = (@done(ticket), @card(ticket.part, ticket.size))
   ticket.number <= (@orders.get(ticket.size) else 0)
     and agree(done, card, done.size)
     and done.size < card.size
@@ -151,7 +151,8 @@ spec fn Workshop.can_work(self, ticket: Ticket, step_name: Str) -> Bool {
 // The piece has gained the approved card's next step, and nothing else.
 spec fn has_advanced(ticket: Ticket, was: Workshop, now: Workshop) -> Bool {
   done = was.done(ticket)
-  was.card(ticket.part).get(done.size) is some(next) and now.done(ticket) == done + [next]
+  was.card(ticket.part, ticket.size).get(done.size) is some(next)
+    and now.done(ticket) == done + [next]
 }
 
 // Records a step on each piece of the batch, and returns the materials that this takes.
@@ -211,7 +212,9 @@ fn Workshop.work_on(edit self, ticket: Ticket, step_name: Str) -> Step {
   }
 
   // Nothing is sewn on to a piece that doesn't match the approved card.
-  claim if succeeds { agree(@done(ticket), @card(ticket.part), @done(ticket).size) }
+  claim if succeeds {
+    agree(@done(ticket), @card(ticket.part, ticket.size), @done(ticket).size)
+  }
 
   step = @next_step(ticket) catch reason { fail Refusal { ticket, reason } }
   if step.name != step_name { fail Refusal { ticket, reason: :next_step_is(step.name) } }
@@ -223,7 +226,7 @@ fn Workshop.next_step(self, ticket: Ticket) -> Step {
   if ticket.number > (@orders.get(ticket.size) else 0) { fail Reason.not_ordered }
   verdict = @verdict(ticket)
   if verdict.fate is not :carry_on { fail Reason.sent_back }
-  card = @card(ticket.part)
+  card = @card(ticket.part, ticket.size)
   if card.is_empty() { fail Reason.no_card }
   card.get(verdict.kept) else fail Reason.finished
 }

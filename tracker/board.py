@@ -1,8 +1,18 @@
 """The tracker as a whole: the orders, a line for each part and size, and the store."""
 from collections import Counter
+from dataclasses import dataclass
 
 from .line import Line
 from .store import MaterialsStore
+
+
+@dataclass
+class Card:
+    stages: list
+    by_size: dict  # These sizes have stages of their own.
+
+    def stages_for(self, size):
+        return self.by_size.get(size, self.stages)
 
 
 class Board:
@@ -14,23 +24,23 @@ class Board:
 
     def line(self, part, size):
         if (part, size) not in self.lines:
-            self.lines[part, size] = Line(self.cards[part])
+            self.lines[part, size] = Line(self.cards[part].stages_for(size))
         return self.lines[part, size]
 
     def order(self, size, outfits):
         self.orders[size] += outfits
 
-    def approve(self, part, stages):
+    def approve(self, part, card):
         """Trimmings are booked back in here, so nothing is booked when they really come off."""
-        self.cards[part] = stages
+        self.cards[part] = card
         for size in self.orders:
-            self.store.put_back(self.line(part, size).revise(stages))
+            self.store.put_back(self.line(part, size).revise(card.stages_for(size)))
 
     def work(self, part, size, stage_name, count):
         self.store.issue(self.line(part, size).work(stage_name, count))
 
     def complete_outfits(self, size):
-        parts = [part for part, stages in self.cards.items() if stages]
+        parts = [part for part, card in self.cards.items() if card.stages_for(size)]
         return min((self.line(part, size).finished() for part in parts), default=0)
 
     def shortages(self):
