@@ -67,7 +67,7 @@ pub fn normalize(text: Str) -> Text {
 fn ends_line(c: Char) -> Bool { c is '\n'..='\r' | '\u{85}' | '\u{2028}' | '\u{2029}' }
 
 fn can_be_in_design(keyword: Str) -> Bool {
-  keyword is "part" | "drop" | "step" | "permanent" | "material" | "trimming"
+  keyword is "part" | "drop" | "step" | "permanent" | "for" | "material" | "trimming"
 }
 
 // In "step dye color #12: 5 ink", the # may be meant as part of the pattern.
@@ -92,10 +92,11 @@ fn Names.has(self, name: Str) -> Bool { @by_key.get(unicode.name_key(name)) == n
 type Reader {
   diary: Diary = Diary {},
   line: Int = 0,
-  draft: Design? = none,         // The design whose lines are being read.
-  empty_part_line: Int? = none,  // Where its last part began, until that has a step.
-  parts: Names = Names {},       // From the `part` lines of every design, approved or not.
-  sizes: Names = Names {},       // From the `order` lines.
+  draft: Design? = none,          // The design whose lines are being read.
+  empty_part_line: Int? = none,   // Where its last part began, until that has a step.
+  parts: Names = Names {},        // From the `part` lines of every design, approved or not.
+  sizes: Names = Names {},        // From the `order` and `for` lines.
+  step_sizes: Set<Text> = Set(),  // From the `for` lines of the latest step.
 }
 
 fn Reader.read_line(edit self, words: [Str]) {
@@ -120,6 +121,8 @@ fn Reader.read_line(edit self, words: [Str]) {
     }
     ["step", _, ..] => @add_step(words[1..], is_permanent: false)
     ["permanent", "step", _, ..] => @add_step(words[2..], is_permanent: true)
+    ["for", ..] if words.find(":") is some(colon) =>
+      @set_own_amounts(size_names(words[1..colon]), @amounts(words[colon + 1..]))
     ["week", number] => @begin_week(quantity(number))
     ["order", size, outfits] => {
       @record(:order(size, quantity(outfits)))
@@ -145,6 +148,7 @@ table form_of(keyword: Str) -> Str {
   "part"                => "part NAME"
   "drop"                => "drop PART"
   "step" or "permanent" => "[permanent] step NAME [PATTERN...] [: AMOUNTS]"
+  "for"                 => "for SIZE...: AMOUNTS"
   "week"                => "week NUMBER"
   "order"               => "order SIZE OUTFITS"
   "receive"             => "receive AMOUNTS"
@@ -201,8 +205,28 @@ fn Reader.add_step(edit self, words: [Str], is_permanent: Bool) {
     fail Mistake { message: "{card.part} already has a step named {name}" }
   }
 
-  card.steps.push(Step { name, pattern: pattern.join(" "), is_permanent, amounts })
+  step = Step { name, pattern: pattern.join(" "), is_permanent, amounts }
+  for _, edit steps in card.by_size { steps.push(step) }
+  card.steps.push(step)
   @empty_part_line = none
+  @step_sizes.clear()
+}
+
+// In these sizes, the latest step takes these amounts in place of all of its own.
+fn Reader.set_own_amounts(edit self, sizes: [Text], amounts: [Amount]) {
+  no_step = Mistake { message: "this has to follow a step of its part" }
+  edit draft = @draft else fail no_step
+  edit card = draft.cards.last() else fail no_step
+  step = card.steps.last() else fail no_step
+  for size in sizes {
+    @sizes.add(size)
+    if not @step_sizes.add(size) {
+      fail Mistake { message: "{step.name} already has amounts for {size}" }
+    }
+
+    edit steps = card.by_size.get_or_insert_by(size, () => card.steps)
+    steps[steps.size - 1].amounts = amounts
+  }
 }
 
 // Finds words that look like an amount, even one that `amounts` would refuse, such as 0 satin.
@@ -258,6 +282,15 @@ fn Reader.amounts(self, words: [Str]) -> List<Amount> {
   }
 
   amounts.sorted_by(amount => amount.material.name[..])
+}
+
+fn size_names(words: [Str]) -> List<Text> {
+  if words.is_empty() { fail Mistake { message: "expected a size after for" } }
+  if words.has(",") {
+    fail Mistake { message: "sizes are separated by spaces, and not commas" }
+  }
+
+  words.map(size => "{size}")
 }
 
 fn batch(part: Str, size: Str, numbers: Str) -> Batch {

@@ -1,5 +1,5 @@
 import unicode
-import ./samples { cut, skirts, stones, trimming, zigzag }
+import ./samples { cut, satin, short_cut, skirts, stones, trimming, zigzag }
 
 const every_line = """
   material satin cm  # The cloth.
@@ -331,4 +331,61 @@ test "a drop is accepted just when a part line above it has exactly that name" (
     } else {
       "{3 * drop_at + 3}: no part named {dropped.shown} comes before this"
     }
+}
+
+// Its own lines begin at line 5.
+fn skirt_card(lines: Str) -> Text {
+  "material satin cm; trimming stone each; design a; part skirt; {lines}".replace(";", "\n")
+}
+
+test "a for line replaces all of the nearest step's amounts, in its own sizes" {
+  lines = "permanent step cut: 100 satin; for P PP: 80 satin; step sew zigzag; for G: 1 satin #seam"
+    + "; step stones: 5 satin, 20 stone; trimming bead each; ; for G: 2 bead"
+    + "; for P:20 stone,5 satin; step hem"
+  card = parse(skirt_card(lines)).designs["a"].cards[0]
+  hem = Step { name: "hem" }
+  expect card.steps_for("M") == [cut, zigzag, stones, hem]
+  expect card.steps_for(each("P", "PP")) == [short_cut, zigzag, stones, hem]
+  expect card.steps_for("G") == [
+    cut,
+    Step { ..zigzag, amounts: [satin(1)] },
+    Step { ..stones, amounts: [trimming("bead", 2)] },
+    hem,
+  ]
+}
+
+test "a for line needs a step above it in its own part" {
+  above = each(
+    "",
+    "step cut; part hat;",
+    "step cut; design b;",
+    "step cut; design b; drop skirt;",
+    "step cut; week 1;",
+  )
+  expect mistake_in(skirt_card("{above} for G: 1 satin; step sew"))
+    == "{5 + above.count(";")}: this has to follow a step of its part"
+}
+
+test "a mistake in a for line names its line" {
+  (line, message) = each(
+    ("for", "expected for SIZE...: AMOUNTS"),
+    ("for G 1 satin", "expected for SIZE...: AMOUNTS"),
+    ("for: 1 satin", "expected a size after for"),
+    ("for G, GG: 1 satin", "sizes are separated by spaces, and not commas"),
+    ("for G:", "expected whole amounts, as in 120 satin, 6 plume"),
+    ("for G: 1 silk", "no material named silk comes before this"),
+    ("for G M G: 1 satin", "cut already has amounts for G"),
+    ("for G P: 2 satin", "cut already has amounts for P"),
+    ("for G g: 1 satin", "g differs from the earlier G only in upper and lower case"),
+  )
+  expect mistake_in(skirt_card("step cut; for P: 2 satin; {line}")) == "7: {message}"
+}
+
+test "for lines and order lines can't differ in a size's case, whichever comes first" {
+  lines = each(
+    "step cut; for G: 1 satin; week 1; ; ; ; order g 1",
+    "step cut; week 1; order G 1; design b; part hat; step cut; for g: 1 satin",
+  )
+  expect mistake_in(skirt_card(lines))
+    == "11: g differs from the earlier G only in upper and lower case"
 }

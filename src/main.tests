@@ -419,3 +419,78 @@ test "a forgotten removal counts only in the weeks that are followed" with scena
   expect run_with_diary("{command} --week 3", forgotten)
     == CommandResult { exit_code: 1, stderr: "costumes: line 22: saia M 1 {undo_or_lose}\n" }
 }
+
+// Skirts and capes are under way in three sizes. A test's own lines begin at line 27.
+const three_sizes = """
+  material cetim cm
+  material forro cm
+  trimming pluma un
+  design a
+  part saia
+  permanent step corte: 150 cetim, 10 forro
+  for P: 130 cetim
+  for G GG: 180 cetim, 20 forro
+  step plumas: 8 pluma
+  for G: 10 pluma
+  part capa
+  permanent step corte: 50 cetim
+  week 1
+  order P 2
+  order M 4
+  order G 3
+  receive 1800 cetim, 100 forro, 60 pluma
+  approve a
+  work saia P 1-2 corte
+  work saia M 1-4 corte
+  work saia G 1-3 corte
+  work saia P 1 plumas
+  work saia M 1-2 plumas
+  work saia G 1-2 plumas
+  work capa M 1-4 corte
+  work capa G 1 corte
+
+  """
+
+// Only G's plumes change. The amounts for P and M are the same, but written another way.
+const more_plumes_on_g = """
+  design b
+  part saia
+  permanent step corte: 130 cetim
+  for M: 10 forro, 150 cetim
+  for G: 180 cetim, 20 forro
+  step plumas: 12 pluma
+  for P M: 8 pluma
+
+  """
+
+fn run_on_sizes(arguments: Str, more_lines: Str = "") -> CommandResult {
+  run_with_diary(arguments, three_sizes + more_lines)
+}
+
+test "a change to one size's figure sends back no other size" with scenarios {
+  expect run_on_sizes("rework diary", more_plumes_on_g + "week 2\napprove b") == CommandResult {
+    stdout: """
+      Started pieces: 12 to continue, 2 to rework, 0 to give up.
+
+      Part  Size  Numbers  Fate    What to do   To salvage
+      saia  G     1-2      rework  undo plumas  20 pluma
+
+      """,
+  }
+}
+
+// It takes lines 27 to 30.
+const fitting = """
+  design prova
+  part saia
+  permanent step corte: 190 cetim
+  step plumas: 10 pluma
+
+  """
+
+test "a stray capital in a draft's for line is refused" with scenarios {
+  expect run_on_sizes("stock diary", fitting + "for gg: 12 pluma") == CommandResult {
+    exit_code: 1,
+    stderr: "costumes: line 31: gg differs from the earlier GG only in upper and lower case\n",
+  }
+}
