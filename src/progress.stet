@@ -1,4 +1,5 @@
 // Where the workshop stands: what's complete, what's sent back, and what finishing would take.
+import ./approval { Sizes }
 import ./design { Design, Step }
 import ./materials { Amount, TooLarge, Totals }
 import ./revision { Fate, agree }
@@ -108,8 +109,14 @@ spec fn follows_verdicts(job: Job, floor: Workshop) -> Bool {
 
 // An approval never puts a piece on the list if the piece hasn't reached the changed step, or if
 // the design leaves its part alone.
-pub proof fn revision_spares(was: Workshop, now: Workshop, approved: Design, ticket: Ticket) {
-  require is_approval(was, now, approved)
+pub proof fn revision_spares(
+  was: Workshop,
+  now: Workshop,
+  approved: Design,
+  sizes: Sizes,
+  ticket: Ticket,
+) {
+  require is_approval(was, now, approved, sizes)
   require every card in approved.cards {
     card.part != ticket.part
       or agree(

@@ -76,3 +76,40 @@ test "work, needs and verdicts go by each size's own amounts" {
   expect rework_list(floor) == [Job { batch: g_skirts(1, 1), fate: :give_up, undo: [] }]
   expect complete_outfits(floor, "M") == 4
 }
+
+test "for each size, the latest approval that covers it counts" {
+  var floor = halfway()
+  floor.order("G", 2)
+  floor.approve(with_own_g([sew], [short_cut]), :only(["G"]))
+  expect floor.card("skirt", "G") == [short_cut]
+  expect floor.card("skirt", each("M", "GG")) == [cut, sew, white_plumes]
+
+  floor.approve(design_of("hat", [sew]))
+  floor.approve(with_own_g([zigzag], [sew]), :only(["M"]))
+  expect floor.card("skirt", "G") == [short_cut] and floor.card("skirt", "M") == [zigzag]
+
+  floor.approve(design_of("skirt", [cut]))
+  expect floor.card("skirt", each("M", "G", "GG")) == [cut]
+}
+
+test "a part that's new for one size is no part of another's outfit" {
+  var floor = halfway()
+  floor.order("G", 2)
+  floor.approve(design_of("hat", [gold_plumes]), :only(["G"]))
+  expect complete_outfits(floor, "M") == 4 and still_needed(floor)["gold"] == 12
+  expect floor.work(Batch { ..g_skirts(1, 1), part: "hat" }, "plumes") succeeds
+  expect floor.work(Batch { ..skirts(1, 1), part: "hat" }, "plumes") fails workshop.Refusal {
+    reason: :no_card,
+    ..,
+  }
+}
+
+test "a part that's dropped for one size is given up in just that size" {
+  var floor = halfway()
+  floor.order("G", 2)
+  _ = floor.work(g_skirts(1, 2), "cut")
+  floor.approve(design_of("skirt", []), :only(["G"]))
+  expect rework_list(floor) == [Job { batch: g_skirts(1, 2), fate: :give_up, undo: [] }]
+  expect complete_outfits(floor, "M") == 4 and complete_outfits(floor, "G") == 0
+  expect still_needed(floor) == still_needed(halfway())
+}

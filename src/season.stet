@@ -62,7 +62,9 @@ fn Season.apply(edit self, event: Event) -> Discarded {
 
   claim if event is :receive(_) { identical(@floor.orders, old @floor.orders) }
 
-  claim if event is :approve(approved) { succeeds and is_approval(old @floor, @floor, approved) }
+  claim if event is :approve(approved) {
+    succeeds and is_approval(old @floor, @floor, approved, :every_size)
+  }
 
   // An entry changes each piece that it names, and no other.
   claim if event is :work(batch, _) | :undo(batch, _, _) | :discard(batch, _) {

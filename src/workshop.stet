@@ -1,5 +1,6 @@
 // The workshop floor: what's ordered, what's approved, and the steps that are on each piece.
-import ./design { Card, Design, Step }
+import ./approval { Approved, InForce, Sizes }
+import ./design { Design, Step }
 import ./materials { Amount, Quantity, TooLarge, Totals, quantity_in }
 import ./revision { Verdict, agree }
 
@@ -59,7 +60,7 @@ pub TooManyDamaged is Shown {
 // A batch that's refused may be left partly recorded, so a refusal has to end the run.
 pub type Workshop {
   pub readonly orders: Map<Text, Quantity>,  // Outfits, by size.
-  pub readonly cards: Map<Text, Card>,       // What's approved, by part.
+  pub readonly cards: Map<Text, InForce>,    // What's approved, by part.
   // A piece that hasn't been started is left out.
   pub readonly pieces: Map<Ticket, List<Step>>,
 }
@@ -70,11 +71,18 @@ pub type Workshop {
 
 pub fn Workshop.new() -> Workshop { Workshop { orders: Map(), cards: Map(), pieces: Map() } }
 
-// Other claims are stated with these three, so each has a claim of its own to catch a slip in it.
-pub fn Workshop.card(self, part: Str, size: Str) -> [Step] {
-  claim if @cards.has(part) { result == @cards[part].steps_for(size) } else { result.is_empty() }
+// Other claims are stated with these four, so each has a claim of its own to catch a slip in it.
+pub fn Workshop.in_force(self, part: Str, size: Str) -> read Approved? {
+  claim if @cards.has(part) { result == @cards[part].for_size(size) } else { result is none }
 
-  if @cards.get(part) is some(card) { card.steps_for(size) } else { [] }
+  (try @cards.get(part)).for_size(size)
+}
+
+// It's empty if this size's outfit doesn't have the part.
+pub fn Workshop.card(self, part: Str, size: Str) -> [Step] {
+  claim if @in_force(part, size) is some(found) { result == found.steps } else { result.is_empty() }
+
+  if @in_force(part, size) is some(found) { found.steps } else { [] }
 }
 
 pub fn Workshop.done(self, ticket: Ticket) -> [Step] {
@@ -104,20 +112,27 @@ pub fn Workshop.order(edit self, size: Str, outfits: Quantity) {
   @orders[size] = so_far.checked_add(outfits) else fail TooLarge {}
 }
 
-pub fn Workshop.approve(edit self, approved: Design) {
-  claim is_approval(old self, self, approved)
+pub fn Workshop.approve(edit self, approved: Design, sizes: Sizes = :every_size) {
+  claim is_approval(old self, self, approved, sizes)
 
-  for card in approved.cards { @cards[card.part] = card }
+  for card in approved.cards {
+    @cards.get_or_insert(card.part, InForce {}).approve(approved.name, card, sizes)
+  }
 }
 
-// The design's cards are in force, and the other parts' cards, the orders and the pieces are as
-// they were. A diary can't give a part two cards, but the later one would count.
-pub spec fn is_approval(was: Workshop, now: Workshop, approved: Design) -> Bool {
+// The design's cards are in force for these sizes. The cards of other parts and other sizes, the
+// orders and the pieces are as they were. A diary can't give a part two cards, but the later one
+// would count.
+pub spec fn is_approval(was: Workshop, now: Workshop, approved: Design, sizes: Sizes) -> Bool {
   identical(now.orders, was.orders) and identical(now.pieces, was.pieces) and every part: Text {
-    if approved.cards.last_where(card => card.part == part) is some(card) {
-      now.cards.get(part) == card
-    } else {
-      now.cards.get(part) == was.cards.get(part)
+    every size: Text {
+      if sizes.covers(size) and approved.cards.last_where(card => card.part == part) is some(card) {
+        now.in_force(part, size) is some(found)
+          and found.design == approved.name
+          and found.steps == card.steps_for(size)
+      } else {
+        now.in_force(part, size) == was.in_force(part, size)
+      }
     }
   }
 }
