@@ -12,6 +12,28 @@ pub spec fn Sizes.covers(self, size: Text) -> Bool {
   }
 }
 
+pub type BadSize = repeated(Text) | not_ordered(Text)
+
+pub BadSize is Shown {
+  fn text(self) -> Text {
+    match self {
+      :repeated(size) => "size {size} is listed twice"
+      :not_ordered(size) => "size {size} hasn't been ordered"
+    }
+  }
+}
+
+// An approval can name only sizes that have been ordered, and each just once.
+pub fn checked_sizes(names: [Text], is_ordered: fn(Str) -> Bool) -> Sizes {
+  var seen = Set<Text>()
+  for size in names {
+    if not is_ordered(size) { fail BadSize.not_ordered(size) }
+    if not seen.add(size) { fail BadSize.repeated(size) }
+  }
+
+  :only(names)
+}
+
 // One part's steps in one size, and the design that they came from.
 pub data Approved { design: Text, steps: List<Step> }
 

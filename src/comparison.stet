@@ -34,7 +34,11 @@ pub fn week_by_week(catalog: [Material], weeks: [Week]) -> List<Comparison> {
     Comparison {
       week: week.number,
       approved: week.entries.filter_map(entry => {
-        if entry.event is :approve(approved) { approved.name } else { none }
+        match entry.event {
+          :approve(approved, :every_size) => approved.name
+          :approve(approved, :only(sizes)) => "{approved.name} for {sizes.join(" ")}"
+          else => none
+        }
       }),
       outfits: both.outfits(),
       sent_back: both.sent_back().filter(has_a_figure),

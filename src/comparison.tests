@@ -250,7 +250,7 @@ fn kind_of(event: Event) -> Str {
   match event {
     :order(size, _) => if size == "P" { "order a new size" } else { "order more" }
     :receive(_) => "receive"
-    :approve(approved) => if approved.cards.size > 1 { "approve two parts" } else { "approve" }
+    :approve(approved, _) => if approved.cards.size > 1 { "approve two parts" } else { "approve" }
     :work(_, steps) => if steps.size > 1 { "work several steps" } else { "work" }
     :undo(_, _, [_, ..]) => "damage"
     :undo(_, step, _) => if step == "braid" { "undo several materials" } else { "undo" }
@@ -277,7 +277,7 @@ fn check_random_diary(seed: u64) -> Set<Text> {
 
     expect twin.record(added[0]) succeeds
 
-    if added[0].event is :approve(_) and not is_revised {
+    if added[0].event is :approve(_, _) and not is_revised {
       is_revised = true
       so_far = week_by_week(book.materials.values(), [Week { number: 1, entries }])[0]
       for row in so_far.outfits + so_far.sent_back + so_far.shortages {

@@ -1,5 +1,6 @@
 // Reads the workshop's diary, which both trackers follow. README.md describes its lines.
 import unicode
+import ./approval { Sizes }
 import ./design { Card, Design, Step }
 import ./materials { Amount, Material, Quantity }
 import ./workshop { Batch }
@@ -7,7 +8,7 @@ import ./workshop { Batch }
 pub type Event =
   | order(size: Text, outfits: Quantity)
   | receive(List<Amount>)
-  | approve(Design)
+  | approve(Design, Sizes)
   | work(Batch, steps: List<Text>)
   | undo(Batch, step: Text, damaged: List<Amount>)
   | discard(Batch, is_lost: Bool)  // A lost piece really went with all that was on it.
@@ -92,11 +93,12 @@ fn Names.has(self, name: Str) -> Bool { @by_key.get(unicode.name_key(name)) == n
 type Reader {
   diary: Diary = Diary {},
   line: Int = 0,
-  draft: Design? = none,          // The design whose lines are being read.
-  empty_part_line: Int? = none,   // Where its last part began, until that has a step.
-  parts: Names = Names {},        // From the `part` lines of every design, approved or not.
-  sizes: Names = Names {},        // From the `order` and `for` lines.
-  step_sizes: Set<Text> = Set(),  // From the `for` lines of the latest step.
+  draft: Design? = none,             // The design whose lines are being read.
+  empty_part_line: Int? = none,      // Where its last part began, until that has a step.
+  parts: Names = Names {},           // From the `part` lines of every design, approved or not.
+  sizes: Names = Names {},           // From the `order` and `for` lines.
+  ordered_sizes: Set<Text> = Set(),  // From just the `order` lines.
+  step_sizes: Set<Text> = Set(),     // From the `for` lines of the latest step.
 }
 
 fn Reader.read_line(edit self, words: [Str]) {
@@ -127,9 +129,12 @@ fn Reader.read_line(edit self, words: [Str]) {
     ["order", size, outfits] => {
       @record(:order(size, quantity(outfits)))
       @sizes.add(size)
+      @ordered_sizes.add(size)
     }
     ["receive", _, ..] => @record(:receive(@amounts(words[1..])))
-    ["approve", name] => @record(:approve(@design_named(name)))
+    ["approve", name] => @record(:approve(@design_named(name), :every_size))
+    ["approve", name, "for", ..] =>
+      @record(:approve(@design_named(name), @approved_sizes(words[3..])))
     ["work", part, size, numbers, _, ..] =>
       @record(:work(batch(part, size, numbers), words[4..].map(step => "{step}")))
     ["undo", part, size, numbers, step] => @record(:undo(batch(part, size, numbers), step, []))
@@ -152,7 +157,7 @@ table form_of(keyword: Str) -> Str {
   "week"                => "week NUMBER"
   "order"               => "order SIZE OUTFITS"
   "receive"             => "receive AMOUNTS"
-  "approve"             => "approve DESIGN"
+  "approve"             => "approve DESIGN [for SIZE...]"
   "work"                => "work PART SIZE NUMBERS STEP..."
   "undo"                => "undo PART SIZE NUMBERS STEP [damaged AMOUNTS]"
   "discard"             => "discard PART SIZE NUMBERS [lost]"
@@ -251,6 +256,13 @@ fn Reader.end_design(edit self) {
 
 fn Reader.design_named(self, name: Str) -> Design {
   @diary.designs.get(name) else fail Mistake { message: "no design named {name} comes before this" }
+}
+
+fn Reader.approved_sizes(self, words: [Str]) -> Sizes {
+  names = size_names(words)
+  approval.checked_sizes(names, size => @ordered_sizes.has(size)) catch e {
+    fail Mistake { message: "{e}" }
+  }
 }
 
 fn Reader.begin_week(edit self, number: Quantity) {

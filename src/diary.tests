@@ -36,7 +36,7 @@ test "each kind of line is read" {
   expect week.entries.map(entry => entry.event) == [
     :order("M", 10),
     :receive([trimming("stone", 40)]),
-    :approve(first),
+    :approve(first, :every_size),
     :work(skirts(1, 3), ["cut", "sew"]),
     :undo(skirts(2, 2), "sew", []),
     :undo(skirts(1, 1), "stones", [trimming("stone", 4)]),
@@ -388,4 +388,21 @@ test "for lines and order lines can't differ in a size's case, whichever comes f
   )
   expect mistake_in(skirt_card(lines))
     == "11: g differs from the earlier G only in upper and lower case"
+}
+
+test "an approval by size names sizes that are ordered above it, once each" {
+  above = "step cut; for GG: 1 satin; week 1; order P 1; week 2; order G 1"
+  entries = parse(skirt_card("{above}; approve a for G P")).weeks[1].entries
+  expect entries[1].event is :approve(_, sizes) and sizes == :only(["G", "P"])
+
+  (line, message) = each(
+    ("approve a G", "expected approve DESIGN [for SIZE...]"),
+    ("approve b for G", "no design named b comes before this"),
+    ("approve a for", "expected a size after for"),
+    ("approve a for G,P", "sizes are separated by spaces, and not commas"),
+    ("approve a for G P G", "size G is listed twice"),
+    ("approve a for G GG", "size GG hasn't been ordered"),
+    ("approve a for g", "size g hasn't been ordered"),
+  )
+  expect mistake_in(skirt_card("{above}; {line}; order GG 1")) == "11: {message}"
 }

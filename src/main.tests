@@ -494,3 +494,84 @@ test "a stray capital in a draft's for line is refused" with scenarios {
     stderr: "costumes: line 31: gg differs from the earlier GG only in upper and lower case\n",
   }
 }
+
+test "a fitting's salvage and needs go by each piece's own amounts" with scenarios {
+  week = """
+    week 2
+    approve prova for G
+    undo saia G 1 plumas damaged 3 pluma
+    discard saia G 1
+    """
+  expect run_on_sizes("stock diary", fitting + week) == CommandResult {
+    stdout: """
+      Material  Unit  Received  Issued  Salvaged  On hand  Needed  Short  To salvage
+      cetim     cm        1800    1650         0      150     770    620           0
+      forro     cm         100     100         0        0       0      0           0
+      pluma     un          60      44         7       23      54     31          10
+
+      """,
+  }
+}
+
+test "an approval for a size that's only ordered below it is refused, even after --week"
+    with scenarios {
+  expect run_on_sizes("stock diary --week 1", fitting + "week 2\napprove prova for GG\norder GG 1")
+    == CommandResult { exit_code: 1, stderr: "costumes: line 32: size GG hasn't been ordered\n" }
+}
+
+const sash_for_cape = """
+  design leve
+  drop capa
+  part faixa
+  step nó
+
+  """
+
+test "a size has stage counts for just its own parts" with scenarios {
+  week = "week 2\napprove leve for G P\nwork faixa G 1-2 nó"
+  expect run_on_sizes("stages diary", sash_for_cape + week) == CommandResult {
+    stdout: """
+      Part   Size  Pieces at each stage
+      saia   P     1 corte, 1 plumas
+      saia   M     2 corte, 2 plumas
+      saia   G     1 corte, 2 plumas
+      capa   M     4 corte
+      faixa  P     0 nó
+      faixa  G     2 nó
+
+      """,
+  }
+}
+
+test "both trackers follow approvals by size" with scenarios {
+  week = "week 2\napprove prova for G\napprove leve for P\nwork faixa P 1-2 nó"
+  expect run_on_sizes("compare diary", fitting + sash_for_cape + week) == CommandResult {
+    stdout: """
+      Week 1: approved a
+                                    Old  New  Difference
+      Complete outfits  P             0    0
+                        M             2    2
+                        G             1    1
+      Sent back         none
+      Shortages         cetim (cm)   50   50
+                        pluma (un)   18   18
+
+      Week 2: approved prova for G, leve for P
+                                    Old  New  Difference
+      Complete outfits  P             1    1
+                        M             2    2
+                        G             1    0          -1
+      Sent back         saia G        1    3          +2
+      Shortages         cetim (cm)  140  520        +380
+                        pluma (un)   18   38         +20
+
+      """,
+  }
+}
+
+test "a week's title gives the sizes as they were written" with scenarios {
+  week = "week 2\napprove prova for M G P\napprove a"
+  expect run_on_sizes("compare diary", fitting + week).stdout
+    .lines()
+    .has("Week 2: approved prova for M G P, a")
+}

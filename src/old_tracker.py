@@ -36,6 +36,9 @@ class OldTracker:
         by_size = {size: stages_of(steps) for size, steps in card.by_size.items()}
         self.board.approve(card.part, Card(stages_of(card.steps), by_size))
 
+    def approve_for(self, part, size, steps):
+        self.board.approve_for(part, size, stages_of(steps))
+
     def work(self, part, size, step, pieces):
         self.board.work(part, size, step, pieces)
 

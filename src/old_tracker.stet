@@ -1,6 +1,6 @@
 // Follows the diary the old way, with the whole of tracker/ and a store of its own.
 // old_tracker.py answers the port.
-import ./design { Card }
+import ./design { Card, Step }
 import ./diary { Event }
 import ./materials { TooLarge, Totals }
 import ./season { Discarded }
@@ -13,6 +13,7 @@ pub port OldTrackers {
   OldTracker.order(edit self, size: Str, outfits: Int)
   OldTracker.receive(edit self, totals: Totals)
   OldTracker.approve(edit self, card: Card)
+  OldTracker.approve_for(edit self, part: Str, size: Str, steps: [Step])
   OldTracker.work(edit self, part: Str, size: Str, step: Str, pieces: Int)
   OldTracker.undo(edit self, part: Str, size: Str, step: Str, pieces: Int)
   OldTracker.discard(edit self, part: Str, size: Str, steps: [Text])
@@ -29,7 +30,10 @@ pub fn OldTracker.record(edit self, event: Event, discarded: Discarded) {
   match event {
     :order(size, outfits) => @order(size, outfits)
     :receive(amounts) => @receive(materials.total(amounts))
-    :approve(approved) => for card in approved.cards { @approve(card) }
+    :approve(approved, :every_size) => for card in approved.cards { @approve(card) }
+    :approve(approved, :only(sizes)) => for card in approved.cards {
+      for size in sizes { @approve_for(card.part, size, card.steps_for(size)) }
+    }
     :work(batch, steps) => for step in steps { @work(batch.part, batch.size, step, batch.pieces()) }
     :undo(batch, step, _) => @undo(batch.part, batch.size, step, batch.pieces())
     :discard(batch, _) => for done in discarded {

@@ -11,7 +11,7 @@ fn halfway() -> OldTracker {
   events: List<Event> = [
     :order("M", 10),
     :receive([satin(1050), trimming("stone", 100), trimming("white", 60)]),
-    :approve(design_of("skirt", [cut, stones, white_plumes])),
+    :approve(design_of("skirt", [cut, stones, white_plumes]), :every_size),
     :work(skirts(1, 2), ["cut", "stones", "plumes"]),
     :work(skirts(3, 5), ["cut", "stones"]),
     :work(skirts(6, 8), ["cut"]),
@@ -20,7 +20,9 @@ fn halfway() -> OldTracker {
   tracker
 }
 
-fn OldTracker.revise(edit self, steps: [Step]) { @record(:approve(design_of("skirt", steps)), []) }
+fn OldTracker.revise(edit self, steps: [Step]) {
+  @record(:approve(design_of("skirt", steps), :every_size), [])
+}
 
 test "it counts the pieces at each stage, the outfits and the shortages" {
   tracker = halfway()
@@ -64,4 +66,20 @@ test "it budgets each size's own amounts, and a change to one size sends back th
   tracker.record(:work(g_skirts(1, 1), ["cut"]), [])
   expect tracker.shortages()["gold"] == 12
   expect tracker.shortages()["satin"] == 8 * 105 + 2 * 85 - 225
+}
+
+test "an approval by size reaches only those sizes, until a plain one replaces it" {
+  var tracker = halfway()
+  tracker.record(:order("G", 2), [])
+  tracker.record(:approve(with_own_g([sew], [short_cut]), :only(["G"])), [])
+  tracker.record(:approve(design_of("hat", [sew]), :only(["G"])), [])
+  expect tracker.at_each_stage("skirt", "G") == [("cut", 0)]
+  expect tracker.sent_back("skirt", "M") == 0 and tracker.complete_outfits("M") == 2
+  expect tracker.shortages()["stone"] == 100
+
+  tracker.record(:order("GG", 1), [])
+  expect tracker.at_each_stage("skirt", "GG") == [("cut", 0), ("stones", 0), ("plumes", 0)]
+
+  tracker.revise([sew])
+  expect tracker.at_each_stage("skirt", "G") == [("sew", 0)]
 }

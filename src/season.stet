@@ -62,8 +62,8 @@ fn Season.apply(edit self, event: Event) -> Discarded {
 
   claim if event is :receive(_) { identical(@floor.orders, old @floor.orders) }
 
-  claim if event is :approve(approved) {
-    succeeds and is_approval(old @floor, @floor, approved, :every_size)
+  claim if event is :approve(approved, sizes) {
+    succeeds and is_approval(old @floor, @floor, approved, sizes)
   }
 
   // An entry changes each piece that it names, and no other.
@@ -129,7 +129,7 @@ fn Season.apply(edit self, event: Event) -> Discarded {
   match event {
     :order(size, outfits) => @floor.order(size, outfits)
     :receive(amounts) => @store.receive(materials.total(amounts))
-    :approve(approved) => @floor.approve(approved)
+    :approve(approved, sizes) => @floor.approve(approved, sizes)
     :work(batch, steps) => for step in steps { @store.draw(@floor.work(batch, step)) }
     :undo(batch, step, damaged) => @store.put_back(@floor.undo(batch, step, damaged))
     :discard(batch, is_lost) => return @floor.discard(batch, is_lost)

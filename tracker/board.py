@@ -31,10 +31,17 @@ class Board:
         self.orders[size] += outfits
 
     def approve(self, part, card):
-        """Trimmings are booked back in here, so nothing is booked when they really come off."""
         self.cards[part] = card
         for size in self.orders:
-            self.store.put_back(self.line(part, size).revise(card.stages_for(size)))
+            self.revise(part, size)
+
+    def approve_for(self, part, size, stages):
+        self.cards.setdefault(part, Card(stages=[], by_size={})).by_size[size] = stages
+        self.revise(part, size)
+
+    def revise(self, part, size):
+        """Trimmings are booked back in here, so nothing is booked when they really come off."""
+        self.store.put_back(self.line(part, size).revise(self.cards[part].stages_for(size)))
 
     def work(self, part, size, stage_name, count):
         self.store.issue(self.line(part, size).work(stage_name, count))
