@@ -5,6 +5,7 @@ import cli
 import error
 import io
 import system
+import ./approval { Sizes }
 import ./comparison { Both }
 import ./diary { Diary }
 import ./materials { Quantity }
@@ -40,10 +41,18 @@ type Command =
 
 data WhatIf {
   if_approved: Text?,  // answer as if DESIGN had just been approved
-}
+  sizes: SizeList?,    // approve it for just these sizes, as in G,GG
+} where sizes is none or if_approved is not none, "--for needs --if-approved"
+
+type SizeList = Text where not names_in(it).has(""), "has an empty name"
+
+fn names_in(list: Str) -> List<Text> { diary.normalize(list).split(',').map(name => "{name}") }
 
 Options is cli.Cli { week as "--week N", command as "COMMAND" }
-WhatIf is cli.Cli { if_approved as "--if-approved DESIGN" }
+
+WhatIf is cli.Cli {
+  if_approved as "--if-approved DESIGN", sizes as "--for SIZES"
+}
 
 fn Command.diary_file(self) -> cli.File {
   match self {
@@ -72,10 +81,15 @@ fn report(options: Options, text: Str) -> Text {
 
 fn WhatIf.applied_to(self, take floor: Workshop, book: Diary) -> Workshop {
   name = @if_approved else return floor
-  floor.approve(
-    book.designs.get(diary.normalize(name))
-      else fail error.other("the diary has no design named {name}")
-  )
+  draft = book.designs.get(diary.normalize(name))
+    else fail error.other("the diary has no design named {name}")
+  sizes: Sizes = if @sizes is some(list) {
+    approval.checked_sizes(names_in(list), size => floor.orders.has(size))
+  } else {
+    :every_size
+  }
+
+  floor.approve(draft, sizes)
   floor
 }
 

@@ -575,3 +575,43 @@ test "a week's title gives the sizes as they were written" with scenarios {
     .lines()
     .has("Week 2: approved prova for M G P, a")
 }
+
+test "--for answers as if that approval had just been written" with scenarios {
+  command = "{each("rework", "stock")} diary"
+  sizes = each("G", "G,P")
+  written = run_on_sizes(command, fitting + "approve prova for {sizes.replace(",", " ")}")
+  expect written.exit_code == 0 and written != run_on_sizes(command, fitting + "approve prova")
+  expect run_on_sizes("{command} --if-approved prova --for {sizes}", fitting) == written
+}
+
+test "--for exits with 1 for a size that's repeated, or isn't ordered in the weeks followed"
+    with scenarios {
+  (sizes, message) = each(
+    ("G,P,G", "size G is listed twice"),
+    ("g", "size g hasn't been ordered"),
+    ("G,GG --week 1", "size GG hasn't been ordered"),
+  )
+  expect run_on_sizes(
+    "rework diary --if-approved prova --for {sizes}",
+    fitting + "week 2\norder GG 1",
+  ) == CommandResult { exit_code: 1, stderr: "costumes: {message}\n" }
+}
+
+test "--for exits with 2 for an empty name, or without --if-approved" with scenarios {
+  (options, message) = each(
+    (
+      "--if-approved prova --for={each("", ",", "G,", ",G", "G,,P", "G,\u{ad}")}",
+      "--for: has an empty name",
+    ),
+    ("--for G", "--for needs --if-approved"),
+  )
+  expect run_on_sizes("stock diary {options}", fitting)
+    == CommandResult { exit_code: 2, stderr: "costumes: {message} (see --help)\n" }
+}
+
+test "--for finds a size however its accents were typed" with scenarios {
+  expect run_on_sizes(
+    "rework diary --if-approved prova --for u\u{301}nico",
+    fitting + "order único 1",
+  ) == CommandResult { stdout: "Started pieces: 14 to continue, 0 to rework, 0 to give up.\n" }
+}
