@@ -36,6 +36,7 @@ data Options {
 type Command =
   | rework(diary: cli.File, WhatIf)  // list the pieces that revisions have sent back
   | stock(diary: cli.File, WhatIf)   // show the materials store and its shortages
+  | cards(diary: cli.File, WhatIf)   // show what's in force for each part and size
   | compare(diary: cli.File)         // set the old tracker's answers beside the new, week by week
   | stages(diary: cli.File)          // show the old tracker's count of the pieces at each stage
 
@@ -56,7 +57,7 @@ WhatIf is cli.Cli {
 
 fn Command.diary_file(self) -> cli.File {
   match self {
-    :rework(file, _) | :stock(file, _) | :compare(file) | :stages(file) => file
+    :rework(file, _) | :stock(file, _) | :cards(file, _) | :compare(file) | :stages(file) => file
   }
 }
 
@@ -70,6 +71,8 @@ fn report(options: Options, text: Str) -> Text {
       so_far = season.follow(weeks)
       reports.stock(catalog, what_if.applied_to(so_far.floor, book), so_far.store)
     }
+    :cards(_, what_if) =>
+      reports.cards(catalog, what_if.applied_to(season.follow(weeks).floor, book))
     :compare(_) => comparison.week_by_week(catalog, weeks).map(reports.side_by_side).join("\n")
     :stages(_) => {
       var both = Both.new()

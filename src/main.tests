@@ -114,7 +114,7 @@ test "lost output exits with 3" with scenarios {
 }
 
 test "the weeks after --week are read, but aren't followed" with scenarios {
-  command = each("rework", "stock", "compare", "stages")
+  command = each("rework", "stock", "cards", "compare", "stages")
   impossible = "week 4\nundo skirt M 1-5 plumes"
   expect run_on("{command} diary --week 3", impossible)
     == CommandResult { stdout: run_on("{command} diary").stdout }
@@ -267,7 +267,7 @@ const ten_skirts = """
 
 // Every command has to refuse a diary that goes on with these lines.
 fn expect_refusal(more_lines: Str, message: Str, options: Str = "") {
-  command = each("rework", "stock", "compare", "stages")
+  command = each("rework", "stock", "cards", "compare", "stages")
   expect run_with_diary("{command} diary {options}", ten_skirts + more_lines)
     == CommandResult { exit_code: 1, stderr: "costumes: {message}\n" }
 }
@@ -374,7 +374,7 @@ test "a discard, lost or not, returns nothing to stock" with scenarios {
 }
 
 test "a botched piece can be discarded with the word lost or without it" with scenarios {
-  command = "{each("rework", "stock", "compare", "stages")} diary"
+  command = "{each("rework", "stock", "cards", "compare", "stages")} diary"
   plain = run_with_diary(command, ten_skirts + "discard saia M 4-7")
   expect plain.exit_code == 0 and plain != run_with_diary(command, ten_skirts)
   expect run_with_diary(command, ten_skirts + "discard saia M 4-7 lost") == plain
@@ -412,7 +412,7 @@ test "lost pieces leave both trackers, with all that's on them" with scenarios {
 }
 
 test "a forgotten removal counts only in the weeks that are followed" with scenarios {
-  command = "{each("rework", "stock", "compare", "stages")} diary"
+  command = "{each("rework", "stock", "cards", "compare", "stages")} diary"
   forgotten = ten_skirts + wider_cut + "week 3\ndiscard saia M 1-10"
   expect run_with_diary("{command} --week 2", forgotten)
     == CommandResult { stdout: run_with_diary(command, ten_skirts + wider_cut).stdout }
@@ -577,7 +577,7 @@ test "a week's title gives the sizes as they were written" with scenarios {
 }
 
 test "--for answers as if that approval had just been written" with scenarios {
-  command = "{each("rework", "stock")} diary"
+  command = "{each("rework", "stock", "cards")} diary"
   sizes = each("G", "G,P")
   written = run_on_sizes(command, fitting + "approve prova for {sizes.replace(",", " ")}")
   expect written.exit_code == 0 and written != run_on_sizes(command, fitting + "approve prova")
@@ -614,4 +614,61 @@ test "--for finds a size however its accents were typed" with scenarios {
     "rework diary --if-approved prova --for u\u{301}nico",
     fitting + "order único 1",
   ) == CommandResult { stdout: "Started pieces: 14 to continue, 0 to rework, 0 to give up.\n" }
+}
+
+test "cards shows what a draft would put in force for some sizes" with scenarios {
+  expect run_on_sizes("cards diary --if-approved prova --for G,P", fitting) == CommandResult {
+    stdout: """
+      Part  Size  Design  Finished  One piece takes
+      saia  P     prova   0 of 2    190 cetim, 10 pluma
+      saia  M     a       2 of 4    150 cetim, 10 forro, 8 pluma
+      saia  G     prova   0 of 3    190 cetim, 10 pluma
+      capa  P     a       0 of 2    50 cetim
+      capa  M     a       4 of 4    50 cetim
+      capa  G     a       1 of 3    50 cetim
+
+      """,
+  }
+}
+
+test "cards goes by the latest approval for each part and size" with scenarios {
+  week = """
+    week 2
+    approve prova for G
+    approve leve for P
+    approve b
+    approve prova for M
+    order GG 1
+    work faixa P 1-2 nó
+    """
+  expect run_on_sizes("cards diary", fitting + sash_for_cape + more_plumes_on_g + week)
+    == CommandResult {
+      stdout: """
+        Part   Size  Design  Finished  One piece takes
+        saia   P     b       1 of 2    130 cetim, 8 pluma
+        saia   M     prova   0 of 4    190 cetim, 10 pluma
+        saia   G     b       0 of 3    180 cetim, 20 forro, 12 pluma
+        saia   GG    b       0 of 1    130 cetim, 12 pluma
+        capa   M     a       4 of 4    50 cetim
+        capa   G     a       1 of 3    50 cetim
+        capa   GG    a       0 of 1    50 cetim
+        faixa  P     leve    2 of 2
+
+        """,
+    }
+}
+
+test "cards prints just its header until there's an order and an approval" with scenarios {
+  (first, second) = each(("order M 1", "approve a"), ("approve a", "order M 1"))
+  text = "design a\npart hat\nstep sew\nweek 1\n{first}\nweek 2\n{second}"
+  expect run_with_diary("cards diary --week 1", text)
+    == CommandResult { stdout: "Part  Size  Design  Finished  One piece takes\n" }
+}
+
+test "cards adds up the steps, in the order that the materials were declared" with scenarios {
+  cape = "design caped\npart cape\nstep trim: 1 gold, 2 white\nstep line: 3 gold, 4 satin\n"
+  expect run_on("cards diary --if-approved caped", cape).stdout.lines()[2]
+    == "cape   M     caped   0 of 10   4 satin, 2 white, 4 gold"
+  expect run_on("cards diary --if-approved caped", cape + "step hem: {Int.max_value()} gold")
+    == CommandResult { exit_code: 1, stderr: "costumes: a total is too large to count\n" }
 }

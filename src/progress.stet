@@ -25,7 +25,7 @@ pub fn complete_outfits(floor: Workshop, size: Str) -> Int {
   parts.map(part => finished_pieces(floor, part, size)).min() else 0
 }
 
-fn finished_pieces(floor: Workshop, part: Str, size: Str) -> Int {
+pub fn finished_pieces(floor: Workshop, part: Str, size: Str) -> Int {
   claim result == matching_pieces(floor, part, size)
 
   card = floor.card(part, size)

@@ -1,6 +1,7 @@
 // Lays the figures out as tables.
 import unicode
 import ./comparison { Both, Comparison, Row }
+import ./design { Step }
 import ./materials { Material }
 import ./progress { Job }
 import ./store { Store }
@@ -49,6 +50,25 @@ fn job_row(job: Job) -> List<Text> {
   salvage = materials.total(job.trimmings()).map((name, quantity) => "{quantity} {name}")
 
   [part, size, numbers, job.fate.name.replace("_", " "), actions.join(", "), salvage.join(", ")]
+}
+
+pub fn cards(catalog: [Material], floor: Workshop) -> Text {
+  var rows: List<List<Text>> = [["Part", "Size", "Design", "Finished", "One piece takes"]]
+  for part, _ in floor.cards {
+    for size, ordered in floor.orders {
+      if floor.in_force(part, size) is some(card) and not card.steps.is_empty() {
+        finished = "{progress.finished_pieces(floor, part, size)} of {ordered}"
+        rows.push([part, size, card.design, finished, one_piece_takes(catalog, card.steps)])
+      }
+    }
+  }
+
+  unicode.format_table(rows, [])
+}
+
+fn one_piece_takes(catalog: [Material], steps: [Step]) -> Text {
+  totals = materials.total(steps.flat_map(step => step.amounts))
+  catalog.filter_map(material => "{try totals.get(material.name)} {material.name}").join(", ")
 }
 
 pub fn side_by_side(compared: Comparison) -> Text {
