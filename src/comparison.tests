@@ -2,6 +2,7 @@
 // The old tracker follows them too, and has to agree until the first revision.
 import random
 import ./diary { BadLine, Entry, Event }
+import ./reports
 import ./revision { Fate }
 
 // The model's steps are letters, and its cards and pieces are strings of them.
@@ -11,12 +12,14 @@ table Letter | step: Str | pattern: Str | satin: Int | white: Int | gold: Int | 
   s          | "sew"     | ""           | 1          | 0          | 0         | false
   z          | "sew"     | "zig zag"    | 1          | 0          | 0         | false
   h          | "hem"     | ""           | 0          | 0          | 0         | false
+  e          | "hem"     | ""           | 1          | 0          | 1         | false
   v          | "varnish" | ""           | 0          | 1          | 0         | true
   t          | "stones"  | ""           | 0          | 0          | 1         | false
   p          | "stones"  | ""           | 0          | 0          | 1         | true
   w          | "plumes"  | ""           | 0          | 2          | 0         | false
   g          | "plumes"  | ""           | 0          | 0          | 2         | false
   b          | "braid"   | "waves"      | 1          | 2          | 1         | false
+  r          | "braid"   | "waves"      | 2          | 0          | 0         | false
   f          | "braid"   | "feathers"   | 1          | 2          | 1         | false
 }
 
@@ -38,11 +41,26 @@ fn letter_at(steps: Str, at: Int) -> Letter {
   Letter.from_name(steps[at..at + 1]) else panic("a card has only Letters")
 }
 
+// One part of an approved design, with its card written out for each size.
+data Approval { design: Text, part: Text, only: List<Text>?, by_size: Map<Text, Text> }
+
 type Model {
   ordered: Map<Text, Int> = Map.of_pairs([("M", 3), ("G", 3)]),
-  approved: Map<Text, Text> = Map.of(parts, part => (part, "csw")),
+  approvals: List<Approval> = [],
   pieces: Map<(Text, Text, Int), Text> = Map(),
   stock: Map<Text, Int> = Map.of(stocked, name => (name, 0)),
+}
+
+fn Model.latest(self, part: Text, size: Text) -> read Approval? {
+  @approvals.last_where(approval => approval.part == part and (approval.only else sizes).has(size))
+}
+
+fn Model.card(self, part: Text, size: Text) -> Text {
+  if @latest(part, size) is some(approval) { approval.by_size[size] } else { "" }
+}
+
+fn Model.finished(self, part: Text, size: Text) -> Int {
+  @pieces.count((key, piece) => key.0 == part and key.1 == size and piece == @card(part, size))
 }
 
 fn Model.piece(self, part: Text, size: Text, number: Int) -> Text {
@@ -67,7 +85,7 @@ data Slip { part: Text, size: Text, first: Int, last: Int }
 
 fn Model.work(edit self, slip: Slip, steps: [Text]) -> Bool {
   if slip.last > @ordered[slip.size] { return false }
-  card = @approved[slip.part]
+  card = @card(slip.part, slip.size)
   for number in slip.first..=slip.last {
     for step in steps {
       piece = @piece(slip.part, slip.size, number)
@@ -86,7 +104,7 @@ fn Model.undo(edit self, slip: Slip, step: Str, damaged_white: Int) -> Bool {
   white_before = @stock["white"]
   for number in slip.first..=slip.last {
     piece = @piece(slip.part, slip.size, number)
-    top = unpick(piece, @approved[slip.part]).1.first() else return false
+    top = unpick(piece, @card(slip.part, slip.size)).1.first() else return false
     if top.step != step { return false }
     @stock["white"] += top.white
     @stock["gold"] += top.gold
@@ -99,7 +117,7 @@ fn Model.undo(edit self, slip: Slip, step: Str, damaged_white: Int) -> Bool {
 
 fn Model.discard(edit self, slip: Slip, is_lost: Bool) -> Bool {
   for number in slip.first..=slip.last {
-    off = unpick(@piece(slip.part, slip.size, number), @approved[slip.part]).1
+    off = unpick(@piece(slip.part, slip.size, number), @card(slip.part, slip.size)).1
     if not is_lost and off.sum(letter => letter.white + letter.gold) > 0 { return false }
     if @pieces.swap_remove((slip.part, slip.size, number)) is none { return false }
   }
@@ -119,13 +137,15 @@ fn Model.random_slip(self, edit rng: random.Rng) -> Slip {
 fn Model.act(edit self, edit rng: random.Rng) -> (Text, Bool) {
   slip = @random_slip(edit rng)
   batch = "{slip.part} {slip.size} {slip.first}-{slip.last}"
-  (piece, card) = (@piece(slip.part, slip.size, slip.first), @approved[slip.part])
+  (piece, card) = (@piece(slip.part, slip.size, slip.first), @card(slip.part, slip.size))
 
-  match rng.below(40) {
-    0..=1 => {
+  match rng.below(41) {
+    0..=1 | 40 => {
       revised = if rng.below(3) == 0 { parts } else { [slip.part] }
-      for part in revised { @approved[part] = cards[rng.below(cards.size)] }
-      (@approval_lines(revised, edit rng), true)
+      chosen: List<(Text, Text)> = revised.map(part => (part, cards[rng.below(cards.size)]))
+      named = @ordered.keys().filter(size => size == slip.size or rng.below(3) == 0)
+      only: List<Text>? = if rng.below(3) == 0 { named } else { none }
+      (@approve(chosen, only, edit rng), true)
     }
     2 => {
       (size, outfits) = (sizes[rng.below(sizes.size)], 1 + rng.below(2))
@@ -157,29 +177,56 @@ fn Model.act(edit self, edit rng: random.Rng) -> (Text, Bool) {
   }
 }
 
-// A step's materials are listed in any order, which mustn't count as a change.
-fn Model.approval_lines(self, revised: [Text], edit rng: random.Rng) -> Text {
-  var text = "design next\n"
-  for part in revised {
-    card = @approved[part]
+// Approves a design with these cards, and returns its lines. Some of its steps get amounts by size.
+fn Model.approve(
+  edit self,
+  revised: [(Text, Text)],
+  only: List<Text>?,
+  edit rng: random.Rng,
+) -> Text {
+  design = "d{@approvals.size}"
+  var text = "design {design}\n"
+  for (part, card) in revised {
     text += "{if card == "" { "drop" } else { "part" }} {part}\n"
+    var by_size: Map<Text, Text> = Map.of(sizes, size => (size, ""))
     for at in 0..card.size {
       letter = letter_at(card, at)
-      var amounts = letter.takes().map(((name, quantity)) => "{quantity} {name}")
-      rng.shuffle(edit amounts)
-      if letter.is_permanent { text += "permanent " }
-      text += "step {letter.step} {letter.pattern}"
-      text += if amounts.is_empty() { "\n" } else { ": {amounts.join(", ")}\n" }
+      text += "{letter.title()}{letter.amounts(edit rng)}\n"
+      variants =
+        Letter.all.filter(other => other.title() == letter.title() and not other.takes().is_empty())
+      for size in sizes {
+        var own = letter
+        if rng.below(4) == 0 {
+          own = variants[rng.below(variants.size)]
+          text += "for {size}{own.amounts(edit rng)}\n"
+        }
+
+        by_size[size] += own.name
+      }
     }
+
+    @approvals.push(Approval { design, part, only, by_size })
   }
 
-  text + "approve next"
+  text + "approve {design}" + if only is some(named) { " for {named.join(" ")}" } else { "" }
+}
+
+fn Letter.title(self) -> Text {
+  "{if @is_permanent { "permanent " } else { "" }}step {@step} {@pattern}"
+}
+
+// A step's materials are listed in any order, which mustn't count as a change.
+fn Letter.amounts(self, edit rng: random.Rng) -> Text {
+  var amounts = @takes().map(((name, quantity)) => "{quantity} {name}")
+  rng.shuffle(edit amounts)
+  if amounts.is_empty() { "" } else { ": {amounts.join(", ")}" }
 }
 
 // Each entry is read alone after these lines. The draft names the parts, so that one can be
-// dropped.
+// dropped, and the first week names the sizes, so that an approval can.
 const heading = "material satin u\ntrimming white u\ntrimming gold u\n"
-  + "design draft\npart skirt\nstep sew\npart hat\nstep sew\nweek 1\n"
+  + "design draft\npart skirt\nstep sew\npart hat\nstep sew\n"
+  + "week 1\norder M 1\norder G 1\norder P 1\nweek 2\n"
 
 fn followed(entries: [Entry]) -> Both {
   var both = Both.new()
@@ -190,8 +237,9 @@ fn followed(entries: [Entry]) -> Both {
 fn expect_same(model: Model, both: Both) {
   var sent_back = List<Text>(), needed = Map.of(stocked, name => (name, 0))
   var to_salvage = copy needed, fates = List<Fate>()
-  for part, card in model.approved {
+  for part in parts {
     for size, ordered in model.ordered {
+      card = model.card(part, size)
       for number in 1..=ordered {
         piece = model.piece(part, size, number)
         (is_usable, off) = unpick(piece, card)
@@ -228,12 +276,8 @@ fn expect_same(model: Model, both: Both) {
   }
 
   for row in both.outfits() {
-    finished = model.approved.map((part, card) => {
-      model.pieces.count((key, piece) => key.0 == part and key.1 == row.label and piece == card)
-    })
-
-    wanted = [0, 1].filter(index => model.approved[parts[index]] != "")
-    expect row.by_new == (wanted.map(index => finished[index]).min() else 0)
+    wanted = parts.filter(part => model.card(part, row.label) != "")
+    expect row.by_new == (wanted.map(part => model.finished(part, row.label)).min() else 0)
   }
 
   shortages =
@@ -246,11 +290,45 @@ fn expect_same(model: Model, both: Both) {
   }
 }
 
+fn expect_same_cards(model: Model, both: Both, catalog: [Material]) {
+  var rows = List<Text>()
+  for part in parts {
+    for size, ordered in model.ordered {
+      card = model.card(part, size)
+      letters = List.filled_by(card.size, at => letter_at(card, at))
+      expect both.tracker.at_each_stage(part, size).map(stage => stage.0)
+        == letters.map(letter => "{letter.step}")
+      if model.latest(part, size) is some(approval) and card != "" {
+        takes = letters.flat_map(letter => letter.takes())
+        totals = stocked.filter_map(name => {
+          total = takes.filter(taken => taken.0 == name).sum(taken => taken.1)
+          if total > 0 { " {total} {name}" } else { none }
+        })
+
+        finished = "{model.finished(part, size)} of {ordered}"
+        rows.push("{part} {size} {approval.design} {finished}{totals.join(",")}")
+      }
+    }
+  }
+
+  printed = reports.cards(catalog, both.season.floor)
+  expect printed.lines()[1..].map(line => line.words().list().join(" ")) == rows
+}
+
 fn kind_of(event: Event) -> Str {
   match event {
     :order(size, _) => if size == "P" { "order a new size" } else { "order more" }
     :receive(_) => "receive"
-    :approve(approved, _) => if approved.cards.size > 1 { "approve two parts" } else { "approve" }
+    :approve(_, :only(named)) => if named.size > 1 {
+      "approve for several sizes"
+    } else {
+      "approve for a size"
+    }
+    :approve(approved, :every_size) => if approved.cards.size > 1 {
+      "approve two parts"
+    } else {
+      "approve"
+    }
     :work(_, steps) => if steps.size > 1 { "work several steps" } else { "work" }
     :undo(_, _, [_, ..]) => "damage"
     :undo(_, step, _) => if step == "braid" { "undo several materials" } else { "undo" }
@@ -262,13 +340,14 @@ fn kind_of(event: Event) -> Str {
 // Returns what came up on the way, so that the test can tell that its diaries go far enough.
 fn check_random_diary(seed: u64) -> Set<Text> {
   var rng = random.new(seed), model = Model {}
-  book = diary.parse(heading + "order M 3\norder G 3\n" + model.approval_lines(parts, edit rng))
-  var entries = book.weeks[0].entries, both = followed(entries)
+  first_design = model.approve([("skirt", "csw"), ("hat", "csw")], none, edit rng)
+  book = diary.parse(heading + "order M 3\norder G 3\n" + first_design)
+  var entries = book.weeks[1].entries, both = followed(entries)
   var seen = Set<Text>(), is_revised = false
   for _ in 0..200 {
     var after = model
     (lines, is_possible) = after.act(edit rng)
-    added = copy diary.parse(heading + lines).weeks[0].entries
+    added = copy diary.parse(heading + lines).weeks[1].entries
     var twin = season.twin_of(both.season, stocked)
     if not is_possible {
       expect twin.record(added[0]) fails BadLine { .. }
@@ -289,6 +368,7 @@ fn check_random_diary(seed: u64) -> Set<Text> {
     entries.extend(added)
     both.follow(Week { number: 1, entries: added })
     expect_same(model, both)
+    expect_same_cards(model, both, book.materials.values())
     expect both.sent_back().all(row => row.by_old <= model.ordered[row.label.last_bytes(1)])
 
     seen.add(kind_of(added[0].event))
@@ -299,12 +379,14 @@ fn check_random_diary(seed: u64) -> Set<Text> {
   seen
 }
 
-test "random diaries give the model's refusals, rework, outfits, stock and shortages" {
+test "random diaries give the model's refusals, rework, outfits, cards, stock and shortages" {
   set_time_limit(240s)
   var seen = Set<Text>()
   for seed in 0..40 { seen.add_all(check_random_diary(u64(seed))) }
   expect seen.keys().sorted() == [
     "approve",
+    "approve for a size",
+    "approve for several sizes",
     "approve two parts",
     "damage",
     "discard",
