@@ -66,7 +66,18 @@ pub fn InForce.approve(edit self, design_name: Str, card: Card, sizes: Sizes) {
     }
   }
 
-  for size in names {
+  spec before = @by_size
+  for at, size in names {
+    invariant every other: Text {
+      if names[..at].has(other) {
+        @by_size.get(other) is some(now)
+          and now.design == design_name
+          and now.steps == card.steps_for(other)
+      } else {
+        @by_size.get(other) == before.get(other)
+      }
+    }
+
     @by_size[size] = Approved { design: design_name, steps: card.steps_for(size) }
   }
 }
