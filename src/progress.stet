@@ -129,6 +129,57 @@ pub proof fn revision_spares(
   claim times_listed(rework_list(now), ticket) == times_listed(rework_list(was), ticket)
 }
 
+// An approval for some sizes changes no other size's steps, rework, needs or complete outfits.
+pub proof fn other_sizes_are_spared(
+  was: Workshop,
+  now: Workshop,
+  approved: Design,
+  named: List<Text>,
+  size: Text,
+) {
+  require is_approval(was, now, approved, :only(named))
+  require not named.has(size)
+
+  claim every part: Text { now.card(part, size) == was.card(part, size) }
+  claim every ticket: Ticket {
+    if ticket.size == size {
+      now.verdict(ticket) == was.verdict(ticket)
+        and times_listed(rework_list(now), ticket) == times_listed(rework_list(was), ticket)
+    }
+  }
+
+  claim if was.orders.has(size) {
+    every part: Text { steps_left(now, part, size) == steps_left(was, part, size) }
+  }
+
+  claim complete_outfits(now, size) == complete_outfits(was, size)
+
+  prove every part: Text { now.card(part, size) == was.card(part, size) }
+  prove every part: Text {
+    matching_pieces(now, part, size) == matching_pieces(was, part, size)
+  }
+
+  prove every part, _ in now.cards { now.card(part, size).is_empty() or was.cards.has(part) }
+  prove every part, _ in was.cards { was.card(part, size).is_empty() or now.cards.has(part) }
+}
+
+// A revision that leaves a size's steps and amounts as they were adds none of its pieces to the
+// list, whatever it does to the other sizes.
+pub proof fn same_steps_are_spared(
+  was: Workshop,
+  now: Workshop,
+  approved: Design,
+  sizes: Sizes,
+  ticket: Ticket,
+) {
+  require is_approval(was, now, approved, sizes)
+  require every card in approved.cards {
+    card.part != ticket.part or card.steps_for(ticket.size) == was.card(ticket.part, ticket.size)
+  }
+
+  claim times_listed(rework_list(now), ticket) == times_listed(rework_list(was), ticket)
+}
+
 // The pieces that a discard has to spare are just those whose line in the list shows a salvage.
 pub proof fn salvage_is_listed(floor: Workshop, ticket: Ticket) {
   claim floor.has_salvage(ticket) == any job in rework_list(floor) {
@@ -155,18 +206,51 @@ pub fn still_to_salvage(floor: Workshop) -> Totals {
 pub fn still_needed(floor: Workshop) -> Totals {
   var needed = List<Amount>()
   for part, _ in floor.cards {
-    for size, ordered in floor.orders {
-      started = floor.pieces.filter_map((ticket, _) => {
-        if ticket.part == part and ticket.size == size { usable_steps(floor, ticket) } else { none }
-      })
-
-      for at, step in floor.card(part, size) {
-        needed.append(materials.times(step.amounts, ordered - started.count(usable => usable > at)))
+    for size, _ in floor.orders {
+      for (step, pieces) in steps_left(floor, part, size) {
+        needed.append(materials.times(step.amounts, pieces))
       }
     }
   }
 
   materials.total(needed)
+}
+
+// Each step of the card, and how many of the ordered pieces still need it.
+fn steps_left(floor: Workshop, part: Str, size: Str) -> List<(Step, Int)> {
+  require floor.orders.has(size)
+
+  claim result.size == floor.card(part, size).size
+  claim every at, left in result {
+    left.0 == floor.card(part, size)[at]
+      and left.1
+        == floor.orders[size]
+          - floor.pieces.entry_list().count(piece => keeps_step(floor, piece.key, part, size, at))
+  }
+
+  var started = List<Int>()
+  for ticket, _ in floor.pieces {
+    invariant every at: Size {
+      started.count(usable => usable > at) == floor.pieces.entry_list()
+        .count(piece => not _rest.has(piece.key) and keeps_step(floor, piece.key, part, size, at))
+    }
+
+    if ticket.part == part and ticket.size == size { started.push(usable_steps(floor, ticket)) }
+  }
+
+  prove every at: Size {
+    started.count(usable => usable > at)
+      == floor.pieces.entry_list().count(piece => keeps_step(floor, piece.key, part, size, at))
+  }
+
+  (card, ordered) = (floor.card(part, size), floor.orders[size])
+  List.filled_by(card.size, at => (card[at], ordered - started.count(usable => usable > at)))
+}
+
+// The piece is of this part and size, has the card's step at this place, and can keep it.
+spec fn keeps_step(floor: Workshop, ticket: Ticket, part: Str, size: Str, at: Int) -> Bool {
+  verdict = floor.verdict(ticket)
+  ticket.part == part and ticket.size == size and verdict.fate is not :give_up and at < verdict.kept
 }
 
 fn usable_steps(floor: Workshop, ticket: Ticket) -> Int {
