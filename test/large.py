@@ -15,6 +15,11 @@ def design(name, plume):
     return lines
 
 
+def save(lines):
+    with open("diary", "w") as file:
+        file.write("\n".join(lines))
+
+
 def rows(command):
     output = subprocess.check_output([os.environ["PROGRAM"], command, "diary"], text=True)
     return [" ".join(line.split()) for line in output.splitlines()]
@@ -30,8 +35,7 @@ diary += ["week 2", "approve golden"]
 
 # Every other piece is undone, which makes the rework list as long as it can be.
 diary += [f"undo {rack} {number} plumes" for rack in racks for number in range(1, OUTFITS, 2)]
-with open("diary", "w") as file:
-    file.write("\n".join(diary))
+save(diary)
 
 rework = rows("rework")
 assert rework[0] == "Started pieces: 30000 to continue, 30000 to rework, 0 to give up."
@@ -39,3 +43,15 @@ assert len(rework) == 3 + 30000
 assert "white each 360000 360000 180000 180000 0 0 180000" in rows("stock")
 assert "Sent back skirt P 0 2500 +2500" in rows("compare")
 assert "hat GG 0 cut, 2500 sew, 2500 plumes" in rows("stages")
+
+# A fitting lengthens the skirts in two sizes, and is approved for just one of them.
+diary += ["design fitting", "part skirt", "permanent step cut: 100 satin", "for G GG: 120 satin"]
+diary += ["week 3", "approve fitting for GG"]
+save(diary)
+
+assert rows("rework")[0] == "Started pieces: 27500 to continue, 27500 to rework, 5000 to give up."
+assert "skirt GG 2500 5000 +2500" in rows("compare")
+assert rows("cards")[3:5] == [
+    "skirt G golden 0 of 5000 100 satin, 6 gold",
+    "skirt GG fitting 0 of 5000 120 satin",
+]
