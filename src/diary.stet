@@ -8,7 +8,7 @@ import ./workshop { Batch }
 pub type Event =
   | order(size: Text, outfits: Quantity)
   | receive(List<Amount>)
-  | approve(Design, Sizes)
+  | approve(Frozen<Design>, Sizes)  // Shared, since each size may have an approval of its own.
   | work(Batch, steps: List<Text>)
   | undo(Batch, step: Text, damaged: List<Amount>)
   | discard(Batch, is_lost: Bool)  // A lost piece really went with all that was on it.
@@ -18,7 +18,7 @@ pub data Week { number: Quantity, entries: List<Entry> = [] }
 
 pub data Diary {
   materials: Map<Text, Material> = Map(),
-  designs: Map<Text, Design> = Map(),
+  designs: Map<Text, Frozen<Design>> = Map(),
   weeks: List<Week> = [],
 }
 
@@ -251,10 +251,10 @@ fn Reader.end_part(self) {
 
 fn Reader.end_design(edit self) {
   @end_part()
-  if @draft.take() is some(draft) { @diary.designs[draft.name] = draft }
+  if @draft.take() is some(draft) { @diary.designs[draft.name] = Frozen.of(draft) }
 }
 
-fn Reader.design_named(self, name: Str) -> Design {
+fn Reader.design_named(self, name: Str) -> Frozen<Design> {
   @diary.designs.get(name) else fail Mistake { message: "no design named {name} comes before this" }
 }
 

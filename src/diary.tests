@@ -36,7 +36,7 @@ test "each kind of line is read" {
   expect week.entries.map(entry => entry.event) == [
     :order("M", 10),
     :receive([trimming("stone", 40)]),
-    :approve(first, :every_size),
+    :approve(Frozen.of(first), :every_size),
     :work(skirts(1, 3), ["cut", "sew"]),
     :undo(skirts(2, 2), "sew", []),
     :undo(skirts(1, 1), "stones", [trimming("stone", 4)]),

@@ -11,7 +11,7 @@ fn halfway() -> OldTracker {
   events: List<Event> = [
     :order("M", 10),
     :receive([satin(1050), trimming("stone", 100), trimming("white", 60)]),
-    :approve(design_of("skirt", [cut, stones, white_plumes]), :every_size),
+    :approve(Frozen.of(design_of("skirt", [cut, stones, white_plumes])), :every_size),
     :work(skirts(1, 2), ["cut", "stones", "plumes"]),
     :work(skirts(3, 5), ["cut", "stones"]),
     :work(skirts(6, 8), ["cut"]),
@@ -21,7 +21,7 @@ fn halfway() -> OldTracker {
 }
 
 fn OldTracker.revise(edit self, steps: [Step]) {
-  @record(:approve(design_of("skirt", steps), :every_size), [])
+  @record(:approve(Frozen.of(design_of("skirt", steps)), :every_size), [])
 }
 
 test "it counts the pieces at each stage, the outfits and the shortages" {
@@ -71,8 +71,8 @@ test "it budgets each size's own amounts, and a change to one size sends back th
 test "an approval by size reaches only those sizes, until a plain one replaces it" {
   var tracker = halfway()
   tracker.record(:order("G", 2), [])
-  tracker.record(:approve(with_own_g([sew], [short_cut]), :only(["G"])), [])
-  tracker.record(:approve(design_of("hat", [sew]), :only(["G"])), [])
+  tracker.record(:approve(Frozen.of(with_own_g([sew], [short_cut])), :only(["G"])), [])
+  tracker.record(:approve(Frozen.of(design_of("hat", [sew])), :only(["G"])), [])
   expect tracker.at_each_stage("skirt", "G") == [("cut", 0)]
   expect tracker.sent_back("skirt", "M") == 0 and tracker.complete_outfits("M") == 2
   expect tracker.shortages()["stone"] == 100
