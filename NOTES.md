@@ -43,7 +43,7 @@ These bind the command, and not the old tracker, whose revision handling breaks 
 - A line ends at any of Unicode's line breaks, such as LF, CR or both, and so does a comment.
 - Any kind of space separates words, and invisible characters, such as a soft hyphen, are ignored. Outside a comment, a control character or a mark that changes the text's direction is refused.
 - In looking for a forgotten colon, a whole number is any run of digits, with or without a `+`. So 0 is one, and `1.5` and `-2` aren't. A step's name isn't a part of its pattern.
-- In the diary, spaces separate the sizes after `for`, and a comma among them is refused. In `--for`, only commas do, so a space there is a part of the name.
+- In the diary, spaces separate the sizes after `for`, and a comma among them is refused. In `--for`, only commas do, so a space there is a part of the name. As with any option, a second `--for` replaces the first.
 - A `for` line has no pattern, so its comment's `#` needs no spaces around it.
 - Names and patterns are case-sensitive.
 - In looking for a stray capital, case goes by Unicode's default rules, so `ß` matches `ss`. Accents count, so `unico` and `Único` are two names. A part isn't compared with a size.

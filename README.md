@@ -9,6 +9,7 @@ Build it with `stet build`, which needs Python 3.11 or later and a C compiler. T
 
     tmp/main rework examples/araras.diary --week 3
     tmp/main stock examples/araras.diary --week 3
+    tmp/main cards examples/araras.diary --week 3
     tmp/main compare examples/araras.diary
     tmp/main stages examples/araras.diary --week 1
     tmp/main rework examples/araras.diary --if-approved mais-brilho
@@ -17,10 +18,11 @@ Build it with `stet build`, which needs Python 3.11 or later and a C compiler. T
 |-|-|
 | `rework` | The pieces that are sent back, the steps to undo, in order, and what that would salvage |
 | `stock` | Each material's stock, what finishing the order needs, what's short, and what's still to come off |
+| `cards` | For each part of each ordered size's outfit, the design in force, how many pieces are finished, and what one piece takes |
 | `compare` | Both trackers' complete outfits by size, rework lists and shortages, for each week |
 | `stages` | The old tracker's count of the pieces at each stage |
 
-`--week N` stops at the end of that week. With `--if-approved DESIGN`, `rework` and `stock` show what a draft would cost. The first example prints:
+`--week N` stops at the end of that week. With `--if-approved DESIGN`, `rework`, `stock` and `cards` answer as if that draft had just been approved. Add `--for G,GG` to try it in just those sizes. The first example prints:
 
     Started pieces: 370 to continue, 150 to rework, 100 to give up.
 
@@ -34,7 +36,7 @@ Build it with `stet build`, which needs Python 3.11 or later and a C compiler. T
     costeiro  M     1-25     give up  undo plumas, discard      500 pluma-azul
     costeiro  M     26-40    give up  discard
 
-It exits with 1 if the diary has a mistake or lacks the named design, with 2 for a wrong option or a file that can't be read, and with 3 if output was lost. It changes no file.
+It exits with 1 if the diary has a mistake or lacks the named design, or if `--for` repeats a size or names one that isn't ordered in the weeks followed. It exits with 2 for a wrong option, such as a `--for` with an empty name or no `--if-approved`, or for a file that can't be read, and with 3 if output was lost. It changes no file.
 
 ## The diary
 The diary is UTF-8 text, in the order that things happened. `#` begins a comment, a name is one word, and indenting is optional. Materials and designs can be written anywhere before their first use. After a step, a comment's `#` needs a space on each side, so that a pattern such as `cor #12` is refused and not cut short.
@@ -47,36 +49,67 @@ The diary is UTF-8 text, in the order that things happened. `#` begins a comment
 | `part saia` | Begins that part's steps, all of them and in order |
 | `step bordado ondas: 200 galão, 5 linha` | A step, any words for its pattern, and any materials that one piece takes |
 | `permanent step corte: 150 cetim` | A step that can't be undone, and that seals the ones beneath it |
+| `for G GG: 180 cetim, 20 forro` | These sizes take these amounts in place of all of the step's own. It belongs to the nearest step above it in its part, and its sizes needn't be ordered. |
 | `drop capa` | The design takes this part out of the outfit |
 | `week 3` | Begins a week. The lines below have to be in one. |
 | `order M 140` | Adds to a size's order. Each part's pieces in that size are numbered from 1 up to it. |
 | `receive 900 cetim, 40 pluma` | A delivery |
-| `approve asas` | Puts a design in force. Until then it's a draft, and changes nothing. |
+| `approve asas` | Puts a design in force for every size, even one that's first ordered later. Until then it's a draft, and changes nothing. |
+| `approve prova for G GG` | Puts it in force for just these sizes |
 | `work saia M 1-40 corte costura` | These pieces had these steps done |
 | `undo saia M 1-40 plumas damaged 7 pluma` | This step came off. Its trimmings return to stock, less any that were damaged in the whole batch. |
 | `discard saia M 7` | These pieces were thrown away, and their numbers are free for replacements |
 | `discard saia M 1-5 lost` | The same, and they really went with all that was on them. Neither line returns anything to stock. |
 
-Correct a mistyped figure in its own line. In a revision, a changed figure is a change of design, so revising a permanent cut from 150 to 151 cm gives up every piece that's been cut.
+Correct a mistyped figure in its own line. In a revision, a changed figure is a change of design, so revising a permanent cut from 150 to 151 cm gives up every piece that's been cut to that figure.
+
+### A fitting
+At a fitting, the G skirts turn out too short. The example diary ends with a draft that gives them more satin:
+
+    design prova
+      part saia
+        permanent step corte: 150 cetim
+          for G: 180 cetim
+        step costura: 12 linha
+        step bordado penas: 180 galão, 5 linha
+        step barra: 4 linha
+
+A piece is judged by its own size's steps alone, so this gives up 80 skirts and not all 300. `tmp/main rework examples/araras.diary --if-approved prova --for G` prints:
+
+    Started pieces: 820 to continue, 0 to rework, 80 to give up.
+
+    Part  Size  Numbers  Fate     What to do                         To salvage
+    saia  G     1-80     give up  undo barra, undo bordado, discard  14400 galão
+
+To go ahead, add `approve prova for G` to the diary. Then `cards` begins:
+
+    Part      Size  Design         Finished    One piece takes
+    saia      P     asas           80 of 80    150 cetim, 21 linha, 180 galão
+    saia      M     asas           140 of 140  150 cetim, 21 linha, 180 galão
+    saia      G     prova          0 of 80     180 cetim, 21 linha, 180 galão
+
+For each part and size, the latest approval that sets that part and covers that size counts. So a plain `approve` replaces earlier approvals by size of the parts that it sets. A new part or a `drop` follows the same rule, so sizes may have different parts, and a size's outfits need just its own.
 
 ### Slips that are refused
 A refusal gives the line's number, and no report. These count in drafts and after `--week` too:
 - **A forgotten colon,** as in `step plumas 10 pluma`. A step with no colon can't have, in its pattern, a whole number directly followed by a material that's declared above it.
-- **A stray capital,** as in `part Saia` after `part saia`. Two `part` lines, or two `order` lines, can't give names that differ only in upper and lower case.
+- **A stray capital,** as in `part Saia` after `part saia`. Two `part` lines can't give names that differ only in upper and lower case. Nor can the sizes in `order` and `for` lines.
 - **A drop that drops nothing,** as in `drop cpa`. A `part` line above it, in any design, has to have exactly that name. A part can be dropped again.
+- **A `for` line that's incomplete or repeated.** It needs a step above it in its part, a size, a colon and amounts. A step can't be given a size twice.
+- **An approval for the wrong sizes.** `approve ... for` needs at least one size, each just once, and each with an `order` line above it.
 
 This one counts only in the weeks that are followed:
 - **A forgotten removal.** A `discard` is refused while the rework list has anything to salvage from a piece that it names. The message gives the first such piece, and the step to undo next. Write the `undo` first, or add `lost` if the trimmings really went with the piece. A piece with nothing listed to salvage, such as a botched one, can be discarded with the word or without it.
 
-Other misspellings, such as `part sia` for `saia`, can't be told from a new name, and aren't caught.
+Other misspellings, such as `part sia` for `saia` or a wrong size in a `for` line, can't be told from a new name, and aren't caught.
 
 ## Why the trackers differ
-They agree until a part is approved for a second time, which the old one takes as a revision even if nothing has changed. It only keeps tallies, and can't tell one piece from another. So `compare` shows how many pieces each sends back, and equal counts may be of different pieces.
+They agree until a part is approved for a second time in some size, which the old one takes as a revision even if nothing has changed. It's given each size's own steps, and an approval by size reaches only those sizes. It only keeps tallies, and can't tell one piece from another. So `compare` shows how many pieces each sends back, and equal counts may be of different pieces.
 
 | After a revision | The old tracker | The command |
 |-|-|-|
 | Complete outfits | Still counts finished pieces of the earlier design | Counts only the approved design |
-| Sent back | Every half-made piece of the part, and no finished one | Just the pieces that have reached the changed step |
+| Sent back | Every half-made piece of the part in each size that's approved, changed or not, and no finished one | Just the pieces that have reached the changed step |
 | Trimmings | Books those on half-made pieces back in at each approval | Books them in when their removal is recorded |
 | Shortages | Budgets each piece that it sent back as a new one | Budgets the steps to be done again, and replacements |
 
@@ -85,15 +118,16 @@ The proofs hold for any state of the workshop. They begin once the diary has bee
 
 | | Proved | Only tested |
 |-|-|-|
-| Outfits | A size's complete outfits are as many as its scarcest part has pieces in that size with exactly the approved steps. | Putting them in the comparison |
+| Outfits | A size's complete outfits are as many as the scarcest of its own parts has finished pieces, which are those in that size with exactly its approved steps. | Putting them in the comparison and in `cards` |
 | Orders | An `order` line that's accepted adds its outfits to its own size, and no other line changes an order. | That the command accepts each valid one |
-| Approvals | An approval puts its cards in force, and changes no other part's card, no order and no piece. | Finding the design by its name, and `--if-approved` |
+| Approvals | In each size that it covers, an approval puts that size's steps in force, under its design's name. It changes no other part's or size's card, no order and no piece. | Finding the design by its name, checking the sizes, `--if-approved` and `--for` |
+| Other sizes | An approval for some sizes leaves each other size with the same steps, verdicts, pieces on the rework list and complete outfits, and with as many pieces still needing each step. | Turning those counts into amounts of material |
 | Verdicts | A revision doesn't change the verdict on a piece that hasn't reached the changed step. Rework goes back to the first changed step and no further. No verdict undoes a permanent step, or gives up a wanted piece that undoing could save. | The count of the pieces that have each fate |
-| The rework list | It has each piece that doesn't match the approved design once, with its verdict's fate and steps, and no other piece. An approval never adds a piece that hasn't reached the changed step. | Its order, that neighbors share a line, and the figures for what's still to salvage |
+| The rework list | It has each piece that doesn't match the approved design once, with its verdict's fate and steps, and no other piece. An approval never adds a piece that hasn't reached the changed step, or whose size's steps and amounts it leaves as they were. | Its order, that neighbors share a line, and the figures for what's still to salvage |
 | `work`, `undo` and `discard` | A line that's accepted makes its change to every piece that it names, and to no other. The workshop accepts `work` on a piece just when it's ordered, matches the design and needs that step next, `undo` just when its verdict has that step next, and `discard` just when it's been started, and either the line says `lost` or the piece has nothing listed to salvage. Its only other refusals are for more damage than came off, and a total that's too large to count. | That the command accepts each line that the workshop and the store accept, takes the lines once and in order, and words a refusal rightly, with the right piece and step |
 | Salvage | A piece that has trimmings to salvage on the rework list keeps all its steps, whatever the line, unless that's an `undo` or says `lost`. A discard, lost or not, sends nothing back to the store. | That `lost` is the same as a plain discard to the old tracker |
 | Stock | The store is told to book each delivery in full, and to give out just what goes on to the pieces. It's told to take trimmings back only for a recorded removal, once for each, and is given just those that came off, less the damage. So no more of a material comes back than went out, and none of it is still on a piece. | The store's own arithmetic, what finishing the order needs, and shortages |
 
 Checked on every call: no material is issued until the Python store has said that it has enough.
 
-Also only tested: all of the Python, reading the diary (which includes the checks on colons, capitals and drops), `--week`, the comparison, printing and the exit codes. Random diaries are checked against a plain model of the workshop. They have patterns, steps with several materials or none, growing orders, designs of two parts, and lines that can't have happened.
+Also only tested: all of the Python, reading the diary (which includes working out each size's steps from the `for` lines, and the checks on colons, capitals and drops), `--week`, the comparison, the totals in `cards`, printing and the exit codes. Random diaries are checked against a plain model of the workshop. They have patterns, steps with several materials or none, growing orders, designs of two parts, amounts and approvals by size, and lines that can't have happened.

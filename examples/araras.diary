@@ -116,3 +116,12 @@ receive 800 pluma-ouro, 926 pluma-azul
 work saia G 1-80 bordado barra
 work cocar G 1-80 plumas
 work costeiro G 1-80 armação forro plumas
+
+# At the last fitting, the G skirts looked short. This is a draft too.
+design prova
+  part saia
+    permanent step corte: 150 cetim
+      for G: 180 cetim
+    step costura: 12 linha
+    step bordado penas: 180 galão, 5 linha
+    step barra: 4 linha
