@@ -39,7 +39,7 @@ Build it with `stet build`, which needs Python 3.11 or later and a C compiler. T
 It exits with 1 if the diary has a mistake or lacks the named design, or if `--for` repeats a size or names one that isn't ordered in the weeks followed. It exits with 2 for a wrong option, such as a `--for` with an empty name or no `--if-approved`, or for a file that can't be read, and with 3 if output was lost. It changes no file.
 
 ## The diary
-The diary is UTF-8 text, in the order that things happened. `#` begins a comment, a name is one word, and indenting is optional. Materials and designs can be written anywhere before their first use. After a step, a comment's `#` needs a space on each side, so that a pattern such as `cor #12` is refused and not cut short.
+The diary is UTF-8 text, in the order that things happened. `#` begins a comment, a name is one word, and indenting is optional. Materials and designs can be written anywhere before their first use. On a `step` line, a comment's `#` needs a space on each side, so that a pattern such as `cor #12` is refused and not cut short.
 
 | Line | Meaning |
 |-|-|
