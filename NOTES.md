@@ -1,10 +1,10 @@
 # Notes
 
 ## Open questions
-None.
+- **Should `cancel` be able to throw away trimmings that are listed to be salvaged?** The ticket has it discard each started piece with a cancelled number, but rule 10 lets such trimmings go only on a line that says `lost`, and `cancel` has no such word. The rule is kept, so that line is refused until the piece's `undo`, or a `discard ... lost`, is written above it. If that's a chore, `cancel M 3 lost` could be added.
 
 ## Rules that must always hold
-These bind the command, and not the old tracker, whose revision handling breaks the first three and the last.
+These bind the command, and not the old tracker, whose revision handling breaks rules 1, 2, 3 and 14.
 
 1. An outfit counts as complete only when all its pieces are finished, in one size, to the design that's approved for that size.
 2. Salvaged trimmings return to stock exactly once, and only after their removal is recorded.
@@ -13,13 +13,15 @@ These bind the command, and not the old tracker, whose revision handling breaks 
 5. Nobody sews on to a piece that's waiting to be undone, or is told to undo a permanent step.
 6. The store never gives out what it doesn't have.
 7. Work takes from the store just what goes on to the pieces, and no more comes back than went out.
-8. An approval changes just the cards that its design sets, and a line changes just the pieces that it names.
+8. An approval changes just the cards that its design sets, and a line changes just the pieces that it names. A `cancel` names each part's pieces with the numbers that it takes off.
 9. The rework list has each piece that's sent back once, and no other.
 10. Trimmings that are listed to be salvaged never leave with a discarded piece unless its line says `lost`.
 11. A discard, lost or not, returns nothing to stock.
 12. A diary with no `for` gives the same reports as it did before sizes had their own cards.
 13. An approval for some sizes changes no other size's steps, rework, needs or complete outfits.
 14. A revision that leaves a size's steps and amounts as they were adds none of its pieces to the rework list.
+15. A cancellation changes no other size's order, and no piece whose number is still ordered.
+16. No piece in the workshop has a number beyond its size's order.
 
 ## Other rules
 - The command has no stock figures of its own, and asks the Python store for them.
@@ -37,7 +39,9 @@ These bind the command, and not the old tracker, whose revision handling breaks 
 - Every started piece of a dropped part is given up, in the sizes that it's dropped for.
 - Reports list parts in the order that they were first approved, for any size, and sizes in the order that they were first ordered.
 - `cards` names the design of the latest approval that counts, even if that left the size's steps as they were.
-- An order can only grow. To lower one, correct its line.
+- `cancel` takes the highest numbers even if they're finished and lower ones haven't been started.
+- A cancelled piece goes as in a plain `discard`, so trimmings that no revision has sent back go with it. That includes the pieces of a dropped part, and one whose steps have all been undone.
+- A size that has never been ordered has 0 on order. So cancelling it, or a size in the wrong case, is refused only in the weeks followed.
 - A shortage is measured against finishing the whole order.
 - The first line that can't have happened stops the command, with its number and no report. Weeks after `--week` have to be readable, but aren't followed.
 - A line ends at any of Unicode's line breaks, such as LF, CR or both, and so does a comment.
