@@ -36,8 +36,10 @@ pub fn OldTracker.record(edit self, event: Event, discarded: Discarded) {
     }
     :work(batch, steps) => for step in steps { @work(batch.part, batch.size, step, batch.pieces()) }
     :undo(batch, step, _) => @undo(batch.part, batch.size, step, batch.pieces())
-    :discard(batch, _) => for done in discarded {
-      @discard(batch.part, batch.size, done.map(step => step.name))
-    }
+    :discard(_, _) => {}
+  }
+
+  for scrap in discarded {
+    @discard(scrap.ticket.part, scrap.ticket.size, scrap.done.map(step => step.name))
   }
 }

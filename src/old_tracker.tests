@@ -1,8 +1,8 @@
 // These pin down what the real Python tracker does, faults included.
 import ./design { Step }
 import ./samples {
-  cut, design_of, g_skirts, gold_plumes, satin, sew, short_cut, with_own_g, skirts, stones,
-  trimming, white_plumes,
+  cut, design_of, g_skirts, gold_plumes, satin, scrap_of, sew, short_cut, with_own_g, skirts,
+  stones, trimming, white_plumes,
 }
 
 // Ten skirts are ordered. Two are finished, three more have their stones, and three more are cut.
@@ -34,7 +34,10 @@ test "it counts the pieces at each stage, the outfits and the shortages" {
 test "removals and discards come off its counts" {
   var tracker = halfway()
   tracker.record(:undo(skirts(1, 1), "plumes", []), [])
-  tracker.record(:discard(skirts(5, 6), false), [[cut, stones], [cut]])
+  tracker.record(:discard(skirts(5, 6), false), [
+    scrap_of("skirt", 5, [cut, stones]),
+    scrap_of("skirt", 6, [cut]),
+  ])
   expect tracker.at_each_stage("skirt", "M") == [("cut", 2), ("stones", 3), ("plumes", 1)]
 }
 

@@ -1,7 +1,7 @@
 // Materials and steps that several modules' tests use.
 import ./design { Card, Design, Step }
 import ./materials { Amount, Material, Quantity }
-import ./workshop { Batch, Workshop }
+import ./workshop { Batch, Scrap, Ticket, Workshop }
 
 pub fn satin(quantity: Quantity) -> Amount {
   Amount { material: Material { name: "satin", unit: "cm", is_trimming: false }, quantity }
@@ -37,6 +37,10 @@ pub fn g_skirts(first: Quantity, last: Quantity) -> Batch {
 
 pub fn skirts(first: Quantity, last: Quantity) -> Batch {
   Batch { part: "skirt", size: "M", first, last }
+}
+
+pub fn scrap_of(part: Str, number: Quantity, done: [Step]) -> Scrap {
+  Scrap { ticket: Ticket { part, size: "M", number }, done }
 }
 
 // Ten skirts are ordered. Numbers 1 to 4 are finished, 5 and 6 are sewn, and 7 and 8 are cut.

@@ -1,14 +1,13 @@
 // Follows the diary the new way: the workshop decides, and the Python store books the materials.
-import ./design { Step }
 import ./diary { BadLine, Entry, Event, Week }
 import ./materials { quantity_in }
 import ./store { Store, delivered, given_out, taken_back }
-import ./workshop { Ticket, Workshop, changes_only, has_gone_back, is_approval }
+import ./workshop { Scrap, Ticket, Workshop, changes_only, has_gone_back, is_approval }
 
 pub type Season { pub readonly floor: Workshop, pub readonly store: Store }
 
-// The steps that were on each piece that an entry threw away.
-pub type Discarded = List<List<Step>>
+// The pieces that an entry threw away.
+pub type Discarded = List<Scrap>
 
 pub fn Season.new() -> Season { Season { floor: Workshop.new(), store: Store.open() } }
 

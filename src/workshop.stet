@@ -7,6 +7,9 @@ import ./revision { Verdict, agree }
 // Names one piece. Each part's pieces in a size are numbered from 1 up to that size's order.
 pub data Ticket { part: Text, size: Text, number: Quantity }
 
+// A piece that's been thrown away, and the steps that were on it.
+pub data Scrap { ticket: Ticket, done: List<Step> }
+
 pub data Batch { part: Text, size: Text, first: Quantity, last: Quantity } where first <= last
 
 pub fn Batch.pieces(self) -> Int { @last - @first + 1 }
@@ -372,9 +375,8 @@ spec fn Workshop.can_discard(self, ticket: Ticket, is_lost: Bool) -> Bool {
   @pieces.has(ticket) and (is_lost or not @has_salvage(ticket))
 }
 
-// Throws the pieces away with whatever is on them, which frees their numbers for new ones. Returns
-// the steps that were on each.
-pub fn Workshop.discard(edit self, batch: Batch, is_lost: Bool) -> List<List<Step>> {
+// Throws the pieces away with whatever is on them, which frees their numbers for new ones.
+pub fn Workshop.discard(edit self, batch: Batch, is_lost: Bool) -> List<Scrap> {
   claim changes_only(batch, old self, self)
   claim fails == any ticket: Ticket {
     batch.has(ticket) and not (old self).can_discard(ticket, is_lost)
@@ -387,14 +389,14 @@ pub fn Workshop.discard(edit self, batch: Batch, is_lost: Bool) -> List<List<Ste
   claim if succeeds {
     result.size == batch.last - batch.first + 1 and every ticket: Ticket {
       if batch.has(ticket) {
-        result[ticket.number - batch.first] == (old self).done(ticket)
+        result[ticket.number - batch.first] == Scrap { ticket, done: (old self).done(ticket) }
       }
     }
   }
 
   claim every name: Text { @on_pieces(name) <= (old self).on_pieces(name) }
 
-  var discarded = List<List<Step>>()
+  var discarded = List<Scrap>()
   for offset in 0..batch.pieces() {
     invariant every ticket: Ticket {
       if batch.has(ticket) and ticket.number < batch.first + offset {
@@ -404,8 +406,9 @@ pub fn Workshop.discard(edit self, batch: Batch, is_lost: Bool) -> List<List<Ste
       }
     }
 
-    invariant discarded.size == offset
-      and every at, done in discarded { done == (old self).done(batch.ticket(batch.first + at)) }
+    invariant discarded.size == offset and every at, scrap in discarded {
+      scrap.ticket == batch.ticket(batch.first + at) and scrap.done == (old self).done(scrap.ticket)
+    }
 
     ticket = batch.ticket(batch.first + offset)
     if not is_lost and @next_to_salvage(ticket) is some(name) {
@@ -413,7 +416,7 @@ pub fn Workshop.discard(edit self, batch: Batch, is_lost: Bool) -> List<List<Ste
     }
 
     done = @pieces.swap_remove(ticket) else fail Refusal { ticket, reason: :not_started }
-    discarded.push(done)
+    discarded.push(Scrap { ticket, done })
   }
 
   discarded

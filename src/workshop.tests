@@ -1,5 +1,5 @@
 import ./samples {
-  cut, design_of, gold_plumes, halfway, sew, short_cut, skirts, stones, trimming, varnish,
+  cut, design_of, gold_plumes, halfway, scrap_of, sew, short_cut, skirts, stones, trimming, varnish,
   white_plumes, zigzag,
 }
 
@@ -74,7 +74,8 @@ test "steps come off last first, and only their trimmings are salvaged" {
 
 test "a discarded piece's number is free for a new one" {
   var floor = halfway()
-  expect floor.discard(skirts(6, 7), is_lost: false) == [[cut, sew], [cut]]
+  expect floor.discard(skirts(6, 7), is_lost: false)
+    == [scrap_of("skirt", 6, [cut, sew]), scrap_of("skirt", 7, [cut])]
   expect floor.discard(skirts(7, 7), is_lost: false) fails Refusal { reason: :not_started, .. }
   expect floor.work(skirts(6, 7), "cut") == Map.of_pairs([("satin", 200)])
 }
