@@ -1,6 +1,7 @@
 // Materials, and amounts of them in each one's own unit.
 
 pub type Quantity = Int where it > 0
+pub type Count = Int where it >= 0
 
 pub data Material {
   name: Text,

@@ -2,9 +2,8 @@
 // old_tracker.py answers the port.
 import ./design { Card, Step }
 import ./diary { Event }
-import ./materials { TooLarge, Totals }
+import ./materials { Count, TooLarge, Totals }
 import ./season { Discarded }
-import ./store { Count }
 
 pub foreign type OldTracker
 

@@ -56,7 +56,7 @@ pub fn rework_list(floor: Workshop) -> List<Job> {
   claim never panics
 
   var tickets = floor.pieces.keys().filter(ticket => floor.verdict(ticket).fate is not :carry_on)
-  tickets.sort_by(ticket => place_in_list(floor, ticket))
+  tickets.sort_by(ticket => floor.place_in_list(ticket))
 
   prove tickets.all_distinct(ticket => ticket)
   prove every ticket: Ticket { tickets.count_of(ticket) <= 1 }
@@ -185,12 +185,6 @@ pub proof fn salvage_is_listed(floor: Workshop, ticket: Ticket) {
   claim floor.has_salvage(ticket) == any job in rework_list(floor) {
     job.batch.has(ticket) and any step in job.undo { step.has_trimmings() }
   }
-}
-
-fn place_in_list(floor: Workshop, ticket: Ticket) -> (Int, Int, Int) {
-  part = floor.cards.position(ticket.part) else panic("a started part has a card")
-  size = floor.orders.position(ticket.size) else panic("a started piece was ordered")
-  (part, size, ticket.number)
 }
 
 fn follows(ticket: Ticket, batch: Batch) -> Bool {

@@ -1,9 +1,7 @@
 // The old tracker's materials store, which the command keeps in use. store.py answers the port.
-import ./materials { TooLarge, Totals }
+import ./materials { Count, TooLarge, Totals }
 
 pub foreign type Store
-
-pub type Count = Int where it >= 0
 
 // All that has happened to one material.
 pub data Bin { received: Count, issued: Count, salvaged: Count, on_hand: Count }

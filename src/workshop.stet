@@ -1,7 +1,7 @@
 // The workshop floor: what's ordered, what's approved, and the steps that are on each piece.
 import ./approval { Approved, InForce, Sizes }
 import ./design { Design, Step }
-import ./materials { Amount, Quantity, TooLarge, Totals, quantity_in }
+import ./materials { Amount, Count, Quantity, TooLarge, Totals, quantity_in }
 import ./revision { Verdict, agree }
 
 // Names one piece. Each part's pieces in a size are numbered from 1 up to that size's order.
@@ -30,6 +30,7 @@ pub type Reason =
   | top_step_is(Text)
   | not_started
   | salvage_first(next_step: Text)
+  | salvage_before_cancel(next_step: Text)
 
 pub data Refusal { ticket: Ticket, reason: Reason }
 
@@ -46,6 +47,8 @@ pub Refusal is Shown {
       :not_started => "hasn't been started"
       :salvage_first(name) => "has trimmings to salvage: undo {name} next, "
         + "or end this line with lost if they went with it"
+      :salvage_before_cancel(name) => "has trimmings to salvage: undo {name} next, "
+        + "or discard it as lost, before its number is cancelled"
     }
 
     "{@ticket.part} {@ticket.size} {@ticket.number} {why}"
@@ -60,10 +63,18 @@ pub TooManyDamaged is Shown {
   }
 }
 
-// A batch that's refused may be left partly recorded, so a refusal has to end the run.
+pub data TooManyCancelled { size: Text, ordered: Count }
+
+pub TooManyCancelled is Shown {
+  fn text(self) -> Text {
+    "this cancels more than the {@ordered} on order in size {@size}"
+  }
+}
+
+// A line that's refused may be left partly recorded, so a refusal has to end the run.
 pub type Workshop {
-  pub readonly orders: Map<Text, Quantity>,  // Outfits, by size.
-  pub readonly cards: Map<Text, InForce>,    // What's approved, by part.
+  pub readonly orders: Map<Text, Count>,  // Outfits, by size. One that's all cancelled stays, at 0.
+  pub readonly cards: Map<Text, InForce>,  // What's approved, by part.
   // A piece that hasn't been started is left out.
   pub readonly pieces: Map<Ticket, List<Step>>,
 }
@@ -420,6 +431,43 @@ pub fn Workshop.discard(edit self, batch: Batch, is_lost: Bool) -> List<Scrap> {
   }
 
   discarded
+}
+
+// Takes a size's highest numbers off its order, and discards the started pieces that have them. As
+// with any discard that doesn't say `lost`, they can't have trimmings to salvage.
+pub fn Workshop.cancel(edit self, size: Str, outfits: Quantity) -> List<Scrap> {
+  ordered: Count = @orders.get(size) else 0
+  left = Count.of(ordered - outfits) else fail TooManyCancelled { size, ordered }
+
+  var discarded = List<Scrap>()
+  for ticket in @started_above(size, left) {
+    if @next_to_salvage(ticket) is some(name) {
+      fail Refusal { ticket, reason: :salvage_before_cancel(name) }
+    }
+
+    done = @pieces.swap_remove(ticket) else panic("the piece was started")
+    discarded.push(Scrap { ticket, done })
+  }
+
+  @orders[size] = left
+  discarded
+}
+
+// The size's started pieces whose numbers are above this one, in the rework list's order.
+fn Workshop.started_above(self, size: Str, number: Count) -> List<Ticket> {
+  var tickets = @pieces.filter_map((ticket, _) => {
+    if ticket.number > number and ticket.size == size { ticket } else { none }
+  })
+
+  tickets.sort_by(ticket => @place_in_list(ticket))
+  tickets
+}
+
+// Pieces are listed by part, size and number.
+pub fn Workshop.place_in_list(self, ticket: Ticket) -> (Int, Int, Int) {
+  part = @cards.position(ticket.part) else panic("a started part has a card")
+  size = @orders.position(ticket.size) else panic("a started piece was ordered")
+  (part, size, ticket.number)
 }
 
 // If the piece has trimmings to salvage, names its top step, which has to come off first even if it

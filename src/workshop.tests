@@ -1,6 +1,6 @@
 import ./samples {
-  cut, design_of, gold_plumes, halfway, scrap_of, sew, short_cut, skirts, stones, trimming, varnish,
-  white_plumes, zigzag,
+  cut, design_of, g_skirts, gold_plumes, halfway, scrap_of, sew, short_cut, skirts, stones,
+  trimming, varnish, white_plumes, zigzag,
 }
 
 test "work takes each piece's materials" {
@@ -123,4 +123,67 @@ test "a batch can end at the largest number" {
   floor.approve(design_of("skirt", [gold_plumes]))
   expect floor.undo(last_two, "plumes", []) == Map.of_pairs([("white", 12)])
   expect floor.discard(last_two, is_lost: false).size == 2
+}
+
+fn hats(first: Quantity, last: Quantity) -> Batch { Batch { ..skirts(first, last), part: "hat" } }
+
+test "a cancellation discards each part's highest numbers, in just its own size" {
+  var floor = halfway()
+  floor.order("G", 10)
+  floor.approve(design_of("hat", [sew]))
+  _ = floor.work(g_skirts(7, 10), "cut")
+  _ = floor.work(hats(10, 10), "sew")
+  _ = floor.work(hats(7, 7), "sew")
+  floor.approve(design_of("hat", if each(false, true) { [sew] } else { [] }))  // It may be dropped.
+
+  expect floor.cancel("M", 3) == [scrap_of("skirt", 8, [cut]), scrap_of("hat", 10, [sew])]
+  expect floor.orders == Map.of_pairs([("M", 7), ("G", 10)])
+  expect floor.pieces.size == 7 + 1 + 4
+}
+
+test "a cancelled number can't be worked on until it's ordered again, and then starts afresh" {
+  var floor = halfway()
+  _ = floor.cancel("M", 5)
+  expect floor.work(skirts(6, 6), each("cut", "plumes")) fails Refusal { reason: :not_ordered, .. }
+  floor.order("M", 1)
+  expect floor.work(skirts(6, 6), "cut") == Map.of_pairs([("satin", 100)])
+}
+
+test "a size can be cancelled down to 0 and no further, and keeps its place" {
+  var floor = halfway()
+  floor.order("G", 1)
+  expect floor.cancel("M", 11) fails TooManyCancelled { size: "M", ordered: 10 }
+  expect floor.cancel("M", 10).size == 8
+  expect floor.cancel("M", 1) fails TooManyCancelled { size: "M", ordered: 0 }
+  expect floor.cancel("P", 1) fails TooManyCancelled { size: "P", ordered: 0 }
+  expect floor.orders.keys() == ["M", "G"] and floor.orders["M"] == 0
+}
+
+test "a cancellation is refused while one of its pieces has trimmings to salvage" {
+  var floor = changed_to_gold()
+  _ = floor.discard(skirts(1, 1), is_lost: true)
+  expect floor.cancel("M", 6).size == 4
+  expect floor.cancel("M", 2) fails Refusal {
+    ticket: Ticket { part: "skirt", size: "M", number: 3 },
+    reason: :salvage_before_cancel("plumes"),
+  }
+}
+
+test "a cancellation takes a piece whose steps have all been undone" {
+  var floor = Workshop.new()
+  floor.order("M", 1)
+  floor.approve(design_of("skirt", [white_plumes]))
+  _ = floor.work(skirts(1, 1), "plumes")
+  floor.approve(design_of("skirt", [gold_plumes]))
+  _ = floor.undo(skirts(1, 1), "plumes", [])
+  expect floor.cancel("M", 1) == [scrap_of("skirt", 1, [])] and floor.pieces.is_empty()
+}
+
+test "the largest order can be cancelled" {
+  var floor = halfway()
+  floor.order("M", Int.max_value() - 10)
+  _ = floor.work(skirts(Int.max_value() - 1, Int.max_value()), "cut")
+  expect floor.cancel("M", 1) == [scrap_of("skirt", Int.max_value(), [cut])]
+  expect floor.cancel("M", Int.max_value() - 8)
+    == [scrap_of("skirt", 8, [cut]), scrap_of("skirt", Int.max_value() - 1, [cut])]
 }
