@@ -318,6 +318,7 @@ fn expect_same_cards(model: Model, both: Both, catalog: [Material]) {
 fn kind_of(event: Event) -> Str {
   match event {
     :order(size, _) => if size == "P" { "order a new size" } else { "order more" }
+    :cancel(_, _) => "cancel"
     :receive(_) => "receive"
     :approve(_, :only(named)) => if named.size > 1 {
       "approve for several sizes"

@@ -7,6 +7,7 @@ import ./workshop { Batch }
 
 pub type Event =
   | order(size: Text, outfits: Quantity)
+  | cancel(size: Text, outfits: Quantity)
   | receive(List<Amount>)
   | approve(Frozen<Design>, Sizes)  // Shared, since each size may have an approval of its own.
   | work(Batch, steps: List<Text>)
@@ -131,6 +132,7 @@ fn Reader.read_line(edit self, words: [Str]) {
       @sizes.add(size)
       @ordered_sizes.add(size)
     }
+    ["cancel", size, outfits] => @record(:cancel(size, quantity(outfits)))
     ["receive", _, ..] => @record(:receive(@amounts(words[1..])))
     ["approve", name] => @record(:approve(@design_named(name), :every_size))
     ["approve", name, "for", ..] =>
@@ -156,6 +158,7 @@ table form_of(keyword: Str) -> Str {
   "for"                 => "for SIZE...: AMOUNTS"
   "week"                => "week NUMBER"
   "order"               => "order SIZE OUTFITS"
+  "cancel"              => "cancel SIZE OUTFITS"
   "receive"             => "receive AMOUNTS"
   "approve"             => "approve DESIGN [for SIZE...]"
   "work"                => "work PART SIZE NUMBERS STEP..."

@@ -23,6 +23,7 @@ const every_line = """
   undo skirt M 1 stones damaged 4 stone
   discard skirt M 3
   discard skirt M 1-2 lost
+  cancel M 3
   """
 
 test "each kind of line is read" {
@@ -42,6 +43,7 @@ test "each kind of line is read" {
     :undo(skirts(1, 1), "stones", [trimming("stone", 4)]),
     :discard(skirts(3, 3), false),
     :discard(skirts(1, 2), true),
+    :cancel("M", 3),
   ]
 }
 
@@ -211,6 +213,14 @@ test "a mistake in a week names its line" {
     == "2: expected discard PART SIZE NUMBERS [lost]"
   expect mistake_in("week 1; work hat M 1") == "2: expected work PART SIZE NUMBERS STEP..."
   expect mistake_in("week 1; order M {each("0", "-1", "1.5", "9223372036854775808")}")
+    .contains("isn't a whole number")
+}
+
+test "a mistake in a cancel line names its line" {
+  expect mistake_in("cancel M 1") == "1: this has to be in a week"
+  expect mistake_in("week 1; cancel {each("", "M", "3", "M 1 lost", "M G 1", "M: 1")}")
+    == "2: expected cancel SIZE OUTFITS"
+  expect mistake_in("week 1; cancel M {each("0", "-1", "1.5", "1-3", "9223372036854775808")}")
     .contains("isn't a whole number")
 }
 

@@ -29,6 +29,9 @@ class OldTracker:
     def order(self, size, outfits):
         self.board.order(size, outfits)
 
+    def cancel(self, size, outfits):
+        self.board.cancel(size, outfits)
+
     def receive(self, totals):
         self.board.store.receive(totals)
 

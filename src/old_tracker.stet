@@ -10,6 +10,7 @@ pub foreign type OldTracker
 pub port OldTrackers {
   OldTracker.open() -> OldTracker
   OldTracker.order(edit self, size: Str, outfits: Int)
+  OldTracker.cancel(edit self, size: Str, outfits: Int)
   OldTracker.receive(edit self, totals: Totals)
   OldTracker.approve(edit self, card: Card)
   OldTracker.approve_for(edit self, part: Str, size: Str, steps: [Step])
@@ -28,6 +29,7 @@ pub port OldTrackers {
 pub fn OldTracker.record(edit self, event: Event, discarded: Discarded) {
   match event {
     :order(size, outfits) => @order(size, outfits)
+    :cancel(size, outfits) => @cancel(size, outfits)
     :receive(amounts) => @receive(materials.total(amounts))
     :approve(approved, :every_size) => for card in approved.cards { @approve(card) }
     :approve(approved, :only(sizes)) => for card in approved.cards {

@@ -41,6 +41,15 @@ test "removals and discards come off its counts" {
   expect tracker.at_each_stage("skirt", "M") == [("cut", 2), ("stones", 3), ("plumes", 1)]
 }
 
+test "a cancellation lowers its order, and its pieces come off like any discards" {
+  var tracker = halfway()
+  tracker.revise([cut, stones, white_plumes])
+  tracker.record(:cancel("M", 4), [scrap_of("skirt", 7, [cut]), scrap_of("skirt", 8, [cut])])
+  expect tracker.at_each_stage("skirt", "M") == [("cut", 1), ("stones", 3), ("plumes", 2)]
+  expect tracker.sent_back("skirt", "M") == 6 - 2
+  expect tracker.shortages()["satin"] == 4 * 105 - 225
+}
+
 test "a revision sends back all that's half made, and still counts the finished outfits" {
   var tracker = halfway()
   tracker.revise([cut, stones, gold_plumes])

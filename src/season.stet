@@ -127,6 +127,7 @@ fn Season.apply(edit self, event: Event) -> Discarded {
 
   match event {
     :order(size, outfits) => @floor.order(size, outfits)
+    :cancel(size, outfits) => return @floor.cancel(size, outfits)
     :receive(amounts) => @store.receive(materials.total(amounts))
     :approve(approved, sizes) => @floor.approve(approved, sizes)
     :work(batch, steps) => for step in steps { @store.draw(@floor.work(batch, step)) }

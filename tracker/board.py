@@ -30,6 +30,9 @@ class Board:
     def order(self, size, outfits):
         self.orders[size] += outfits
 
+    def cancel(self, size, outfits):
+        self.orders[size] -= outfits
+
     def approve(self, part, card):
         self.cards[part] = card
         for size in self.orders:
