@@ -125,10 +125,26 @@ fn Model.discard(edit self, slip: Slip, is_lost: Bool) -> Bool {
   true
 }
 
+// It's as if each started piece with one of the highest numbers had a plain discard of its own.
+fn Model.cancel(edit self, size: Text, outfits: Int) -> Bool {
+  if outfits > (@ordered.get(size) else 0) { return false }
+  for _ in 0..outfits {
+    number = @ordered[size]
+    for part in parts {
+      slip = Slip { part, size, first: number, last: number }
+      if @pieces.has((part, size, number)) and not @discard(slip, is_lost: false) { return false }
+    }
+
+    @ordered[size] -= 1
+  }
+
+  true
+}
+
 // Now and then it runs past the order.
 fn Model.random_slip(self, edit rng: random.Rng) -> Slip {
   size = @ordered.keys()[rng.below(@ordered.size)]
-  highest = @ordered[size] + Int(rng.below(8) == 0)
+  highest = max(@ordered[size] + Int(rng.below(8) == 0), 1)
   first = 1 + rng.below(highest)
   Slip { part: parts[rng.below(2)], size, first, last: first + rng.below(highest - first + 1) }
 }
@@ -139,7 +155,7 @@ fn Model.act(edit self, edit rng: random.Rng) -> (Text, Bool) {
   batch = "{slip.part} {slip.size} {slip.first}-{slip.last}"
   (piece, card) = (@piece(slip.part, slip.size, slip.first), @card(slip.part, slip.size))
 
-  match rng.below(41) {
+  match rng.below(43) {
     0..=1 | 40 => {
       revised = if rng.below(3) == 0 { parts } else { [slip.part] }
       chosen: List<(Text, Text)> = revised.map(part => (part, cards[rng.below(cards.size)]))
@@ -147,10 +163,14 @@ fn Model.act(edit self, edit rng: random.Rng) -> (Text, Bool) {
       only: List<Text>? = if rng.below(3) == 0 { named } else { none }
       (@approve(chosen, only, edit rng), true)
     }
-    2 => {
+    2 | 41 => {
       (size, outfits) = (sizes[rng.below(sizes.size)], 1 + rng.below(2))
       @ordered.get_or_insert(size, 0) += outfits
       ("order {size} {outfits}", true)
+    }
+    42 => {
+      (size, outfits) = (sizes[rng.below(sizes.size)], 1 + rng.below(3))
+      ("cancel {size} {outfits}", @cancel(size, outfits))
     }
     3..=4 => {
       is_lost = rng.below(2) == 0
@@ -352,6 +372,10 @@ fn check_random_diary(seed: u64) -> Set<Text> {
     var twin = season.twin_of(both.season, stocked)
     if not is_possible {
       expect twin.record(added[0]) fails BadLine { .. }
+      if added[0].event is :cancel(size, outfits) and outfits <= (model.ordered.get(size) else 0) {
+        seen.add("cancel refused for salvage")
+      }
+
       continue
     }
 
@@ -363,6 +387,11 @@ fn check_random_diary(seed: u64) -> Set<Text> {
       for row in so_far.outfits + so_far.sent_back + so_far.shortages {
         expect row.by_old == row.by_new
       }
+    }
+
+    if added[0].event is :cancel(size, _) {
+      if after.pieces.size < model.pieces.size { seen.add("cancel started pieces") }
+      if after.ordered[size] == 0 { seen.add("cancel to 0") }
     }
 
     model = after
@@ -389,6 +418,10 @@ test "random diaries give the model's refusals, rework, outfits, cards, stock an
     "approve for a size",
     "approve for several sizes",
     "approve two parts",
+    "cancel",
+    "cancel refused for salvage",
+    "cancel started pieces",
+    "cancel to 0",
     "damage",
     "discard",
     "discard as lost",
