@@ -455,11 +455,22 @@ pub fn Workshop.cancel(edit self, size: Str, outfits: Quantity) -> List<Scrap> {
 
 // The size's started pieces whose numbers are above this one, in the rework list's order.
 fn Workshop.started_above(self, size: Str, number: Count) -> List<Ticket> {
-  var tickets = @pieces.filter_map((ticket, _) => {
-    if ticket.number > number and ticket.size == size { ticket } else { none }
-  })
+  ordered: Count = @orders.get(size) else 0
 
-  tickets.sort_by(ticket => @place_in_list(ticket))
+  // It's quickest to look each number up, unless there are more of them than there are pieces.
+  if ordered - number > @pieces.size {
+    found = @pieces.keys().filter(ticket => ticket.size == size and ticket.number > number)
+    return found.sorted_by(ticket => @place_in_list(ticket))
+  }
+
+  var tickets = List<Ticket>()
+  for part, _ in @cards {
+    for below in number..ordered {
+      ticket = Ticket { part, size, number: below + 1 }
+      if @pieces.has(ticket) { tickets.push(ticket) }
+    }
+  }
+
   tickets
 }
 

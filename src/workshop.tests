@@ -132,11 +132,19 @@ test "a cancellation discards each part's highest numbers, in just its own size"
   floor.order("G", 10)
   floor.approve(design_of("hat", [sew]))
   _ = floor.work(g_skirts(7, 10), "cut")
-  _ = floor.work(hats(10, 10), "sew")
-  _ = floor.work(hats(7, 7), "sew")
+  _ = floor.work(hats(9, 10), "sew")
+  _ = floor.work(hats(7, 8), "sew")
   floor.approve(design_of("hat", if each(false, true) { [sew] } else { [] }))  // It may be dropped.
 
-  expect floor.cancel("M", 3) == [scrap_of("skirt", 8, [cut]), scrap_of("hat", 10, [sew])]
+  // With 100 more, it goes through the pieces and not the numbers.
+  more = each(1, 100)
+  floor.order("M", more)
+  expect floor.cancel("M", more + 3) == [
+    scrap_of("skirt", 8, [cut]),
+    scrap_of("hat", 8, [sew]),
+    scrap_of("hat", 9, [sew]),
+    scrap_of("hat", 10, [sew]),
+  ]
   expect floor.orders == Map.of_pairs([("M", 7), ("G", 10)])
   expect floor.pieces.size == 7 + 1 + 4
 }

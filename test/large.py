@@ -55,3 +55,16 @@ assert rows("cards")[3:5] == [
     "skirt G golden 0 of 5000 100 satin, 6 gold",
     "skirt GG fitting 0 of 5000 120 satin",
 ]
+
+# The dancers in size M drop out one at a time, once the white plumes are the design again.
+diary += ["week 4", "approve first"] + ["cancel M 1"] * OUTFITS
+diary += [f"order P {2**62}", f"cancel P {2**62 + 1000}"]
+save(diary)
+
+assert rows("rework")[0] == "Started pieces: 42000 to continue, 0 to rework, 0 to give up."
+assert "white each 360000 360000 180000 180000 126000 0 0" in rows("stock")
+assert "hat M 0 cut, 0 sew, 0 plumes" in rows("stages")
+assert rows("cards")[1:3] == [
+    "skirt P first 2000 of 4000 100 satin, 6 white",
+    "skirt M first 0 of 0 100 satin, 6 white",
+]
