@@ -26,6 +26,7 @@ claim never uses Workshop.undo except [Season.apply]
 
 // Nor can a piece be thrown away, except by a line of the diary.
 claim never uses Workshop.discard except [Season.apply]
+claim never uses Workshop.cancel except [Season.apply]
 
 // Decides which half-made costumes can continue, need rework or give up their trimmings.
 data Options {

@@ -2,7 +2,9 @@
 import ./diary { BadLine, Entry, Event, Week }
 import ./materials { quantity_in }
 import ./store { Store, delivered, given_out, taken_back }
-import ./workshop { Scrap, Ticket, Workshop, changes_only, has_gone_back, is_approval }
+import ./workshop {
+  Scrap, Ticket, Workshop, changes_only, has_gone_back, is_approval, is_cancellation,
+}
 
 pub type Season { pub readonly floor: Workshop, pub readonly store: Store }
 
@@ -57,6 +59,10 @@ fn Season.apply(edit self, event: Event) -> Discarded {
       (@floor.orders.get(other) else 0)
         == ((old @floor.orders).get(other) else 0) + (if other == size { outfits } else { 0 })
     }
+  }
+
+  claim if succeeds and event is :cancel(size, outfits) {
+    is_cancellation(old @floor, @floor, size, outfits)
   }
 
   claim if event is :receive(_) { identical(@floor.orders, old @floor.orders) }

@@ -433,16 +433,67 @@ pub fn Workshop.discard(edit self, batch: Batch, is_lost: Bool) -> List<Scrap> {
   discarded
 }
 
+// The piece has one of the highest numbers in this size's order.
+pub spec fn Workshop.is_among_last(self, ticket: Ticket, size: Text, outfits: Int) -> Bool {
+  ticket.size == size and ticket.number > (@orders.get(size) else 0) - outfits
+}
+
+// The size's order is that much smaller, and the pieces with its highest numbers have gone. The
+// other orders, the other pieces and the cards are as they were.
+pub spec fn is_cancellation(was: Workshop, now: Workshop, size: Text, outfits: Int) -> Bool {
+  identical(now.cards, was.cards)
+    and now.orders.get(size) is some(left)
+    and left == (was.orders.get(size) else 0) - outfits
+    and every other: Text {
+      other == size or now.orders.get(other) == was.orders.get(other)
+    }
+    and every ticket: Ticket {
+      if was.is_among_last(ticket, size, outfits) {
+        not now.pieces.has(ticket)
+      } else {
+        now.pieces.get(ticket) == was.pieces.get(ticket)
+      }
+    }
+}
+
 // Takes a size's highest numbers off its order, and discards the started pieces that have them. As
 // with any discard that doesn't say `lost`, they can't have trimmings to salvage.
 pub fn Workshop.cancel(edit self, size: Str, outfits: Quantity) -> List<Scrap> {
+  claim if succeeds { is_cancellation(old self, self, size, outfits) }
+  claim fails
+    == (outfits > ((old @orders).get(size) else 0) or any ticket: Ticket {
+      (old self).is_among_last(ticket, size, outfits) and (old self).has_salvage(ticket)
+    })
+
+  claim if fails { identical(self, old self) }
+
+  // Nobody who's still dancing loses a piece.
+  claim every ticket: Ticket {
+    if ticket.number <= (@orders.get(ticket.size) else 0) {
+      @pieces.get(ticket) == (old @pieces).get(ticket)
+    }
+  }
+
+  claim every name: Text { @on_pieces(name) <= (old self).on_pieces(name) }
+
   ordered: Count = @orders.get(size) else 0
   left = Count.of(ordered - outfits) else fail TooManyCancelled { size, ordered }
 
-  var discarded = List<Scrap>()
-  for ticket in @started_above(size, left) {
+  tickets = @started_above(size, left)
+  for ticket in tickets {
     if @next_to_salvage(ticket) is some(name) {
       fail Refusal { ticket, reason: :salvage_before_cancel(name) }
+    }
+  }
+
+  var discarded = List<Scrap>()
+  for at, ticket in tickets {
+    invariant every other: Ticket {
+      if tickets[..at].has(other) {
+        not @pieces.has(other)
+      } else {
+        @pieces.get(other) == (old @pieces).get(other)
+      }
     }
 
     done = @pieces.swap_remove(ticket) else panic("the piece was started")
@@ -455,6 +506,10 @@ pub fn Workshop.cancel(edit self, size: Str, outfits: Quantity) -> List<Scrap> {
 
 // The size's started pieces whose numbers are above this one, in the rework list's order.
 fn Workshop.started_above(self, size: Str, number: Count) -> List<Ticket> {
+  claim every ticket: Ticket {
+    result.has(ticket) == (@pieces.has(ticket) and ticket.size == size and ticket.number > number)
+  }
+
   ordered: Count = @orders.get(size) else 0
 
   // It's quickest to look each number up, unless there are more of them than there are pieces.
@@ -465,7 +520,25 @@ fn Workshop.started_above(self, size: Str, number: Count) -> List<Ticket> {
 
   var tickets = List<Ticket>()
   for part, _ in @cards {
+    invariant every other: Ticket {
+      tickets.has(other)
+        == (@pieces.has(other)
+          and other.size == size
+          and other.number > number
+          and not _rest.has(other.part))
+    }
+
+    spec before = tickets
     for below in number..ordered {
+      invariant every other: Ticket {
+        tickets.has(other)
+          == (before.has(other)
+            or @pieces.has(other)
+              and other.part == part
+              and other.size == size
+              and number < other.number <= below)
+      }
+
       ticket = Ticket { part, size, number: below + 1 }
       if @pieces.has(ticket) { tickets.push(ticket) }
     }
