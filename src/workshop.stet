@@ -466,6 +466,19 @@ pub fn Workshop.cancel(edit self, size: Str, outfits: Quantity) -> List<Scrap> {
     })
 
   claim if fails { identical(self, old self) }
+  claim never panics
+
+  // It returns each piece that went once, with the steps that were on it.
+  claim if succeeds {
+    result.all_distinct(scrap => scrap.ticket) and every ticket: Ticket {
+      result.any(scrap => scrap.ticket == ticket)
+        == ((old @pieces).has(ticket) and not @pieces.has(ticket))
+    }
+  }
+
+  claim if succeeds {
+    every scrap in result { scrap.done == (old self).done(scrap.ticket) }
+  }
 
   // Nobody who's still dancing loses a piece.
   claim every ticket: Ticket {
@@ -496,6 +509,10 @@ pub fn Workshop.cancel(edit self, size: Str, outfits: Quantity) -> List<Scrap> {
       }
     }
 
+    invariant discarded.size == at and every index, scrap in discarded {
+      scrap.ticket == tickets[index] and scrap.done == (old self).done(scrap.ticket)
+    }
+
     done = @pieces.swap_remove(ticket) else panic("the piece was started")
     discarded.push(Scrap { ticket, done })
   }
@@ -506,6 +523,7 @@ pub fn Workshop.cancel(edit self, size: Str, outfits: Quantity) -> List<Scrap> {
 
 // The size's started pieces whose numbers are above this one, in the rework list's order.
 fn Workshop.started_above(self, size: Str, number: Count) -> List<Ticket> {
+  claim result.all_distinct(ticket => ticket)
   claim every ticket: Ticket {
     result.has(ticket) == (@pieces.has(ticket) and ticket.size == size and ticket.number > number)
   }
