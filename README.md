@@ -53,6 +53,7 @@ The diary is UTF-8 text, in the order that things happened. `#` begins a comment
 | `drop capa` | The design takes this part out of the outfit |
 | `week 3` | Begins a week. The lines below have to be in one. |
 | `order M 140` | Adds to a size's order. Each part's pieces in that size are numbered from 1 up to it. |
+| `cancel M 3` | Takes that many outfits off the size's order, from the highest numbers down, and discards each started piece that has one of those numbers |
 | `receive 900 cetim, 40 pluma` | A delivery |
 | `approve asas` | Puts a design in force for every size, even one that's first ordered later. Until then it's a draft, and changes nothing. |
 | `approve prova for G GG` | Puts it in force for just these sizes |
@@ -90,6 +91,17 @@ To go ahead, add `approve prova for G` to the diary. Then `cards` begins:
 
 For each part and size, the latest approval that sets that part and covers that size counts. So a plain `approve` replaces earlier approvals by size of the parts that it sets. A new part or a `drop` follows the same rule, so sizes may have different parts, and a size's outfits need just its own.
 
+### When dancers drop out
+Three dancers in size M leave. Don't correct `order M 140`, but add `cancel M 3` in the week that it happened. Numbers 138 to 140 are then no longer ordered, and their started pieces are discarded, whatever their part. What those took stays issued, and nothing returns to stock. With that line at the end of the example diary, `cards` has:
+
+    saia      M     asas           137 of 137  150 cetim, 21 linha, 180 galão
+
+From that line on, needs, shortages and complete outfits go by the smaller order too, and `work` on a cancelled number is refused. Earlier weeks report as they did. A later `order` gives those numbers out again, as pieces that haven't been started. The old tracker lowers its order too, and takes the pieces as ordinary discards.
+
+A size can be cancelled down to 0. It keeps its place in the reports, and can still be named in `approve ... for` and `--for`.
+
+If the rework list has trimmings to salvage from one of those pieces, the line is refused, as a plain `discard` would be. Write the piece's `undo` above it, or a `discard ... lost` if the trimmings really went with it.
+
 ### Slips that are refused
 A refusal gives the line's number, and no report. These count in drafts and after `--week` too:
 - **A forgotten colon,** as in `step plumas 10 pluma`. A step with no colon can't have, in its pattern, a whole number directly followed by a material that's declared above it.
@@ -97,9 +109,11 @@ A refusal gives the line's number, and no report. These count in drafts and afte
 - **A drop that drops nothing,** as in `drop cpa`. A `part` line above it, in any design, has to have exactly that name. A part can be dropped again.
 - **A `for` line that's incomplete or repeated.** It needs a step above it in its part, a size, a colon and amounts. A step can't be given a size twice.
 - **An approval for the wrong sizes.** `approve ... for` needs at least one size, each just once, and each with an `order` line above it.
+- **A malformed `cancel`.** It needs just a size and a whole number from 1 up.
 
-This one counts only in the weeks that are followed:
-- **A forgotten removal.** A `discard` is refused while the rework list has anything to salvage from a piece that it names. The message gives the first such piece, and the step to undo next. Write the `undo` first, or add `lost` if the trimmings really went with the piece. A piece with nothing listed to salvage, such as a botched one, can be discarded with the word or without it.
+These count only in the weeks that are followed:
+- **Cancelling too many.** A `cancel` can't take off more than its size then has on order.
+- **A forgotten removal.** A `discard` is refused while the rework list has anything to salvage from a piece that it names. The message gives the first such piece, and the step to undo next. Write the `undo` first, or add `lost` if the trimmings really went with the piece. A piece with nothing listed to salvage, such as a botched one, can be discarded with the word or without it. A `cancel` is refused in the same way for the pieces that it would discard, but can't say `lost` itself.
 
 Other misspellings, such as `part sia` for `saia` or a wrong size in a `for` line, can't be told from a new name, and aren't caught.
 
@@ -119,7 +133,8 @@ The proofs hold for any state of the workshop. They begin once the diary has bee
 | | Proved | Only tested |
 |-|-|-|
 | Outfits | A size's complete outfits are as many as the scarcest of its own parts has finished pieces, which are those in that size with exactly its approved steps. | Putting them in the comparison and in `cards` |
-| Orders | An `order` line that's accepted adds its outfits to its own size, and no other line changes an order. | That the command accepts each valid one |
+| Orders | An `order` line that's accepted adds its outfits to its own size, and no other line but `cancel` changes an order. No piece in the workshop has a number beyond its size's order. | That the command accepts each valid one |
+| Cancellations | A `cancel` that's accepted takes its outfits off its own size, and each piece with one of those numbers goes. It changes no other size's order, no card and no piece whose number is still ordered, and sends nothing back to the store. The workshop accepts it just when that many are on order, and none of those pieces has anything listed to salvage. | That the command accepts each one that the workshop does, which piece a refusal names, that the size keeps its place in the reports, and what the old tracker is told |
 | Approvals | In each size that it covers, an approval puts that size's steps in force, under its design's name. It changes no other part's or size's card, no order and no piece. | Finding the design by its name, checking the sizes, `--if-approved` and `--for` |
 | Other sizes | An approval for some sizes leaves each other size with the same steps, verdicts, pieces on the rework list and complete outfits, and with as many pieces still needing each step. | Turning those counts into amounts of material |
 | Verdicts | A revision doesn't change the verdict on a piece that hasn't reached the changed step. Rework goes back to the first changed step and no further. No verdict undoes a permanent step, or gives up a wanted piece that undoing could save. | The count of the pieces that have each fate |
@@ -130,4 +145,4 @@ The proofs hold for any state of the workshop. They begin once the diary has bee
 
 Checked on every call: no material is issued until the Python store has said that it has enough.
 
-Also only tested: all of the Python, reading the diary (which includes working out each size's steps from the `for` lines, and the checks on colons, capitals and drops), `--week`, the comparison, the totals in `cards`, printing and the exit codes. Random diaries are checked against a plain model of the workshop. They have patterns, steps with several materials or none, growing orders, designs of two parts, amounts and approvals by size, and lines that can't have happened.
+Also only tested: all of the Python, reading the diary (which includes working out each size's steps from the `for` lines, and the checks on colons, capitals and drops), `--week`, the comparison, the totals in `cards`, printing and the exit codes. Random diaries are checked against a plain model of the workshop. They have patterns, steps with several materials or none, orders that grow and are cancelled, designs of two parts, amounts and approvals by size, and lines that can't have happened.
