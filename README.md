@@ -128,21 +128,31 @@ They agree until a part is approved for a second time in some size, which the ol
 | Shortages | Budgets each piece that it sent back as a new one | Budgets the steps to be done again, and replacements |
 
 ## What's proved, and what's tested
-The proofs hold for any state of the workshop. They begin once the diary has been read, and end at the figures that go to be printed and the calls that go to the Python store.
+The proofs cover the command's own decisions, whatever state the workshop is in. They don't cover the old tracker's answers. Every report also depends on these jobs, which are **only tested**:
+- **Reading the diary and the options.** That includes working out each size's steps from the `for` lines, finding a design by its name, the checks on colons, capitals, drops and sizes, `--week`, `--if-approved` and `--for`.
+- **Following the diary.** Each line has to be taken once, in order, and put to its check as it's written. The command has to stop just when a line is refused, and name the right line, piece and step.
+- **All of the Python,** which includes the store's arithmetic, and what the old tracker is told.
+- **Putting the reports together,** which includes the comparison, the totals in `cards`, the order of the rows, printing and the exit codes.
 
 | | Proved | Only tested |
 |-|-|-|
-| Outfits | A size's complete outfits are as many as the scarcest of its own parts has finished pieces, which are those in that size with exactly its approved steps. | Putting them in the comparison and in `cards` |
-| Orders | An `order` line that's accepted adds its outfits to its own size, and no other line but `cancel` changes an order. No piece in the workshop has a number beyond its size's order. | That the command accepts each valid one |
-| Cancellations | A `cancel` that's accepted takes its outfits off its own size, and each piece with one of those numbers goes. It changes no other size's order, no card and no piece whose number is still ordered, and sends nothing back to the store. The workshop accepts it just when that many are on order, and none of those pieces has anything listed to salvage. | That the command accepts each one that the workshop does, which piece a refusal names, that the size keeps its place in the reports, and what the old tracker is told |
-| Approvals | In each size that it covers, an approval puts that size's steps in force, under its design's name. It changes no other part's or size's card, no order and no piece. | Finding the design by its name, checking the sizes, `--if-approved` and `--for` |
-| Other sizes | An approval for some sizes leaves each other size with the same steps, verdicts, pieces on the rework list and complete outfits, and with as many pieces still needing each step. | Turning those counts into amounts of material |
-| Verdicts | A revision doesn't change the verdict on a piece that hasn't reached the changed step. Rework goes back to the first changed step and no further. No verdict undoes a permanent step, or gives up a wanted piece that undoing could save. | The count of the pieces that have each fate |
-| The rework list | It has each piece that doesn't match the approved design once, with its verdict's fate and steps, and no other piece. An approval never adds a piece that hasn't reached the changed step, or whose size's steps and amounts it leaves as they were. | Its order, that neighbors share a line, and the figures for what's still to salvage |
-| `work`, `undo` and `discard` | A line that's accepted makes its change to every piece that it names, and to no other. The workshop accepts `work` on a piece just when it's ordered, matches the design and needs that step next, `undo` just when its verdict has that step next, and `discard` just when it's been started, and either the line says `lost` or the piece has nothing listed to salvage. Its only other refusals are for more damage than came off, and a total that's too large to count. | That the command accepts each line that the workshop and the store accept, takes the lines once and in order, and words a refusal rightly, with the right piece and step |
-| Salvage | A piece that has trimmings to salvage on the rework list keeps all its steps, whatever the line, unless that's an `undo` or says `lost`. A discard, lost or not, sends nothing back to the store. | That `lost` is the same as a plain discard to the old tracker |
-| Stock | The store is told to book each delivery in full, and to give out just what goes on to the pieces. It's told to take trimmings back only for a recorded removal, once for each, and is given just those that came off, less the damage. So no more of a material comes back than went out, and none of it is still on a piece. | The store's own arithmetic, what finishing the order needs, and shortages |
+| Outfits | A size has as many complete outfits as it has finished pieces of its scarcest part. A piece is finished when it has exactly the steps that are approved for its size. | |
+| Orders | An `order` adds its outfits to its own size, and only `order` and `cancel` change an order. No piece has a number beyond its size's order. | |
+| Cancellations | A `cancel` takes its outfits off its own size, and removes each piece with one of those numbers. It changes no other size's order, no approved design and no piece whose number is still ordered. | That a size at 0 keeps its place in the reports |
+| Approvals | An approval puts its design's steps and name in force for the parts that it sets, in the sizes that it covers. It changes no other part or size, no order and no piece. | |
+| Other sizes | An approval for some sizes changes no other size's rework or complete outfits, or how many of its pieces still need each step. | |
+| Continue, rework or give up | A revision doesn't change the fate of a piece that hasn't reached the changed step. Rework goes back to the first changed step and no further. Nobody is told to undo a permanent step. Unless its part is dropped, no piece is given up that undoing could save. | The count of the pieces that have each fate |
+| The rework list | Each piece that doesn't match the approved design is listed once, with its fate and the steps to undo, and no other piece is. An approval adds no piece that hasn't reached the changed step, or whose size's steps and amounts it leaves as they were. | That neighbors share a line, and the amounts to salvage |
+| `work`, `undo` and `discard` | A line that's accepted makes its change to every piece that it names, and to no other. | |
+| Salvage | A piece with trimmings listed to salvage keeps all its steps, except on an `undo` or a line that says `lost`. A `discard` or a `cancel` returns nothing to stock. | |
+| Stock | The store is told to book each delivery in full, and to give out just what goes on to the pieces. For each `undo`, it's told once to take back the trimmings that came off, less the damage, and nothing else comes back. So what has come back and what's still on the pieces never add up to more than went out. | The amounts that finishing the order needs, and shortages |
 
-Checked on every call: no material is issued until the Python store has said that it has enough.
+It's also proved what each line's check accepts:
+- `work`, just when each piece is ordered, matches the approved design and needs that step next.
+- `undo`, just when the rework list has that step next for each piece, and no more is damaged than came off.
+- `discard`, just when each piece has been started, and either has nothing listed to salvage or the line says `lost`.
+- `cancel`, just when at least that many are on order, and none of their pieces has anything listed to salvage.
 
-Also only tested: all of the Python, reading the diary (which includes working out each size's steps from the `for` lines, and the checks on colons, capitals and drops), `--week`, the comparison, the totals in `cards`, printing and the exit codes. Random diaries are checked against a plain model of the workshop. They have patterns, steps with several materials or none, orders that grow and are cancelled, designs of two parts, amounts and approvals by size, and lines that can't have happened.
+Besides that, a line is refused if a total is too large to count. Stock is checked on every call: no material is issued until the Python store has said that it has enough.
+
+The tests check random diaries against a plain model of the workshop. Those have patterns, steps with several materials or none, orders that grow and are cancelled, designs of two parts, amounts and approvals by size, and lines that can't have happened.
