@@ -821,3 +821,78 @@ test "a cancellation is accepted once its pieces' trimmings are off, or lost" wi
       """,
   }
 }
+
+// Five outfits in M and two in G are ordered. A test's own lines begin at line 15, in week 1.
+const skirt_and_headdress = """
+  material cetim cm
+  material tinta g
+  trimming pluma un
+  design a
+  part saia
+  permanent step corte: 150 cetim
+  step plumas: 8 pluma
+  step barra
+  part cocar
+  step plumas: 4 pluma
+  week 1
+  order M 5
+  order G 2
+  receive 2000 cetim, 100 tinta, 60 pluma
+
+  """
+
+// It takes lines 15 to 18.
+const under_way = """
+  approve a
+  work saia M 1-4 corte plumas
+  work saia M 1-2 barra
+  work cocar M 1-5 plumas
+
+  """
+
+fn run_on_wing(arguments: Str, more_lines: Str) -> CommandResult {
+  run_with_diary(arguments, skirt_and_headdress + more_lines)
+}
+
+test "a # before a step's colon is refused, even in a draft or after --week" with scenarios {
+  command = "{each("rework", "stock", "cards", "compare", "stages")} diary"
+  (options, after) = each(("", "approve azul"), ("", ""), ("--week 1", ""))
+  dyed = "week 2\ndesign azul\npart capa\npermanent step tingir cor # 12: 5 tinta\n"
+  expect run_on_wing("{command} {options}", under_way + dyed + after) == CommandResult {
+    exit_code: 1,
+    stderr: "costumes: line 22: a step can't have a # unless its colon comes first, "
+      + "but a comment can go on its own line\n",
+  }
+}
+
+test "a # can't turn an approval for one size into one for all, even after --week" with scenarios {
+  command = "{each("rework", "stock", "cards", "compare", "stages")} diary {each("", "--week 1")}"
+  revision = "design brilho\npart cocar\nstep plumas: 6 pluma\nweek 2\napprove brilho #2 for G"
+  expect run_on_wing(command, under_way + revision) == CommandResult {
+    exit_code: 1,
+    stderr: "costumes: line 23: a name can't have a # in it, and a comment needs a space "
+      + "on each side of its #\n",
+  }
+}
+
+test "a line can be all comment, or end in one whose # stands alone" with scenarios {
+  revision = """
+    #2 ideas from rehearsal
+      #a new headdress
+    design brilho # the #2 idea
+    part cocar
+    step plumas: 6 pluma # 2 more: for height
+    approve brilho for G #
+    order G 1 # 1 more dancer
+    """
+  expect run_on_wing("cards diary", under_way + revision) == CommandResult {
+    stdout: """
+      Part   Size  Design  Finished  One piece takes
+      saia   M     a       2 of 5    150 cetim, 8 pluma
+      saia   G     a       0 of 3    150 cetim, 8 pluma
+      cocar  M     a       5 of 5    4 pluma
+      cocar  G     brilho  0 of 3    6 pluma
+
+      """,
+  }
+}
