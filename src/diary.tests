@@ -172,6 +172,36 @@ test "a step can have a comment, and other lines need no spaces around theirs" {
   expect parse("week 1#first\norder M 10 #rush") == parse("week 1\norder M 10")
 }
 
+// What a diary reads as, or why it's refused.
+type Reading = accepted(Diary) | refused(BadLine)
+
+fn reading_of(lines: [Str]) -> Reading {
+  :accepted(parse(lines.join("\n")) catch e { return :refused(e) })
+}
+
+test "wherever a # falls after a keyword, its line is refused unless it's plainly a comment" {
+  by_size = "design b\npart hat\nstep cut: 9 satin\nfor M G: 1 satin\napprove b for M"
+  whole = "{every_line.replace("# The cloth.", "")}\n{by_size}"
+  lines = whole.lines()
+  mark = each("#", " #", "# ", " # ", "\t#\u{a0}", " ## ")
+  for index, line in lines {
+    for at in 0..=line.size {
+      before = line[..at]
+      keyword = before.words().first()
+      if keyword is not none and keyword != line.words().first() { continue }
+
+      marked = "{before}{mark}{line[at..]}"
+      reading = reading_of(lines[..index] + [marked[..]] + lines[index + 1..])
+      is_in_title = keyword is some("step" | "permanent") and not before.has(':')
+      if keyword is none or unicode.words(marked).has("#") and not is_in_title {
+        expect reading == reading_of(lines[..index] + [before] + lines[index + 1..])
+      } else {
+        expect reading is :refused(bad) and bad.line == index + 1 and bad.message.has('#')
+      }
+    }
+  }
+}
+
 test "a material can be declared anywhere before its first use" {
   declaration = "{each("material", "trimming")} bead each"
   lines = every_line.lines() + ["receive 3 bead"]
