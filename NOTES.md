@@ -17,7 +17,7 @@ These bind the command, and not the old tracker, whose revision handling breaks 
 9. The rework list has each piece that's sent back once, and no other.
 10. Trimmings that are listed to be salvaged never leave with a discarded piece unless its line says `lost`.
 11. A discard, lost or not, returns nothing to stock.
-12. A diary with no `for` gives the same reports as it did before sizes had their own cards.
+12. A diary with no `for`, if it's accepted, gives the same reports as it did before sizes had their own cards.
 13. An approval for some sizes changes no other size's steps, rework, needs or complete outfits.
 14. A revision that leaves a size's steps and amounts as they were adds none of its pieces to the rework list.
 15. A cancellation changes no other size's order, and no piece whose number is still ordered.
@@ -48,6 +48,6 @@ These bind the command, and not the old tracker, whose revision handling breaks 
 - Any kind of space separates words, and invisible characters, such as a soft hyphen, are ignored. Outside a comment, a control character or a mark that changes the text's direction is refused.
 - In looking for a forgotten colon, a whole number is any run of digits, with or without a `+`. So 0 is one, and `1.5` and `-2` aren't. A step's name isn't a part of its pattern.
 - In the diary, spaces separate the sizes after `for`, and a comma among them is refused. In `--for`, only commas do, so a space there is a part of the name. As with any option, a second `--for` replaces the first.
-- A `for` line has no pattern, so its comment's `#` needs no spaces around it.
+- Only a line's first `#` is checked, so a comment can have others, spaced in any way.
 - Names and patterns are case-sensitive.
 - In looking for a stray capital, case goes by Unicode's default rules, so `ß` matches `ss`. Accents count, so `unico` and `Único` are two names. A part isn't compared with a size.

@@ -39,7 +39,9 @@ Build it with `stet build`, which needs Python 3.11 or later and a C compiler. T
 It exits with 1 if the diary has a mistake or lacks the named design, or if `--for` repeats a size or names one that isn't ordered in the weeks followed. It exits with 2 for a wrong option, such as a `--for` with an empty name or no `--if-approved`, or for a file that can't be read, and with 3 if output was lost. It changes no file.
 
 ## The diary
-The diary is UTF-8 text, in the order that things happened. `#` begins a comment, a name is one word, and indenting is optional. Materials and designs can be written anywhere before their first use. On a `step` line, a comment's `#` needs a space on each side, so that a pattern such as `cor #12` is refused and not cut short.
+The diary is UTF-8 text, in the order that things happened. `#` begins a comment, a name is one word, and indenting is optional. Materials and designs can be written anywhere before their first use.
+
+A comment can have a line to itself. After other words, its `#` needs a space before it, and a space or the line's end after it. On a `step` line it also has to come after the colon, so a step with no materials needs its comment on another line.
 
 | Line | Meaning |
 |-|-|
@@ -104,6 +106,7 @@ If the rework list has trimmings to salvage from one of those pieces, the line i
 
 ### Slips that are refused
 A refusal gives the line's number, and no report. These count in drafts and after `--week` too:
+- **A `#` that may not be a comment's,** as in `approve brilho #2 for G` or `step tingir cor # 12: 5 tinta`. But `approve brilho # 2 for G` can't be told from a comment, so it **approves `brilho` for every size**. Keep `#` out of names.
 - **A forgotten colon,** as in `step plumas 10 pluma`. A step with no colon can't have, in its pattern, a whole number directly followed by a material that's declared above it.
 - **A stray capital,** as in `part Saia` after `part saia`. Two `part` lines can't give names that differ only in upper and lower case. Nor can the sizes in `order` and `for` lines.
 - **A drop that drops nothing,** as in `drop cpa`. A `part` line above it, in any design, has to have exactly that name. A part can be dropped again.
@@ -129,7 +132,7 @@ They agree until a part is approved for a second time in some size, which the ol
 
 ## What's proved, and what's tested
 The proofs cover the command's own decisions, whatever state the workshop is in. They don't cover the old tracker's answers. Every report also depends on these jobs, which are **only tested**:
-- **Reading the diary and the options.** That includes working out each size's steps from the `for` lines, finding a design by its name, the checks on colons, capitals, drops and sizes, `--week`, `--if-approved` and `--for`.
+- **Reading the diary and the options.** That includes working out each size's steps from the `for` lines, finding a design by its name, the checks on comments, colons, capitals, drops and sizes, `--week`, `--if-approved` and `--for`.
 - **Following the diary.** Each line has to be taken once, in order, and put to its check as it's written. The command has to stop just when a line is refused, and name the right line, piece and step.
 - **All of the Python,** which includes the store's arithmetic, and what the old tracker is told.
 - **Putting the reports together,** which includes the comparison, the totals in `cards`, the order of the rows, printing and the exit codes.

@@ -36,14 +36,13 @@ pub fn parse(text: Str) -> Diary {
   var reader = Reader {}
   normalized = normalize(text).replace("\r\n", "\n")
   for index, line in unicode.split_where(normalized, ends_line) {
-    spaced = line.cut('#').0.replace(",", " , ").replace(":", " : ")
-    words = unicode.words(spaced)
+    (body, comment) = line.cut('#')
+    words = unicode.words(body.replace(",", " , ").replace(":", " : "))
     keyword = words.first() else continue
     if not can_be_in_design(keyword) { reader.end_design() }
     if keyword is "part" | "drop" { reader.end_part() }
     reader.line = index + 1
-    if keyword is "step" | "permanent" and has_unclear_comment(line) {
-      message = "a step can't have a # in it, and its comment needs a space on each side of the #"
+    if comment is not none and doubt_about_comment(line, words) is some(message) {
       fail BadLine { line: reader.line, message }
     }
 
@@ -72,9 +71,16 @@ fn can_be_in_design(keyword: Str) -> Bool {
   keyword is "part" | "drop" | "step" | "permanent" | "for" | "material" | "trimming"
 }
 
-// In "step dye color #12: 5 ink", the # may be meant as part of the pattern.
-fn has_unclear_comment(line: Str) -> Bool {
-  unicode.words(line).first_where(word => word.has('#')) is some(word) and word != "#"
+// Says why the line's first #, which follows these words, may not be meant to begin a comment. It
+// could be in a pattern, as in "step dye color # 12: 5 ink", or a name, as in "approve glitter #2".
+fn doubt_about_comment(line: Str, words: [Str]) -> Text? {
+  if words is ["step" | "permanent", ..] and not words.has(":") {
+    return "a step can't have a # unless its colon comes first, "
+      + "but a comment can go on its own line"
+  }
+
+  if unicode.words(line).first_where(word => word.has('#')) == "#" { return none }
+  "a name can't have a # in it, and a comment needs a space on each side of its #"
 }
 
 // The names that have been given so far, each under a key that ignores its case.

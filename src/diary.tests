@@ -72,7 +72,8 @@ test "a diary reads the same however its lines end, with or without comments" (
   var text = ""
   for index, line in every_line.lines() {
     (ending, has_comment) = endings[index % endings.size]
-    text += " {line}{if has_comment { " # A note." } else { "" }}{ending.text}"
+    can_have_comment = line.has(':') or not line.contains("step")
+    text += " {line}{if has_comment and can_have_comment { " # A note." } else { "" }}{ending.text}"
   }
 
   expect parse(text) == parse(every_line)
@@ -134,15 +135,16 @@ test "whatever sign a step's words have, the step is read whole or refused" {
   }
 }
 
+const no_colon_first =
+  "a step can't have a # unless its colon comes first, but a comment can go on its own line"
+
 test "a step that loses its colon is refused, and never read without its materials" {
   title = "{each("step", "permanent step")} trim{each("", " waves", " 2 rows", " satin", " a,b")}"
   first = "{each("1", "150", "007", "+5", "{Int.max_value()}")} {each("satin", "stone")}"
   amounts = first + each("", ", 3 bead", ",3 bead", " # As before: no change.")
+  message = if amounts.has('#') { no_colon_first } else { "the colon is missing before {first}" }
   expect not step_in("trimming bead each\n{title}: {amounts}").amounts.is_empty()
-  expect step_in("trimming bead each\n{title} {amounts}") fails BadLine {
-    line: 6,
-    message: "the colon is missing before {first}",
-  }
+  expect step_in("trimming bead each\n{title} {amounts}") fails BadLine { line: 6, message }
 }
 
 test "a pattern is refused just when it has no colon, and a whole number and then a material" {
@@ -165,11 +167,14 @@ test "a pattern is refused just when it has no colon, and a whole number and the
   }
 }
 
-test "a step can have a comment, and other lines need no spaces around theirs" {
+test "a step can have a comment only after its colon, and any line's # needs its spaces" {
   comment = each(" #", " # was #12: 5 satin", "\t#\u{a0}note")
-  expect step_in("step sew zigzag{comment}") == zigzag
+  expect step_in("permanent step cut: 100 satin{comment}") == cut
+  expect step_in("step sew zigzag{comment}") fails BadLine { line: 5, message: no_colon_first }
   expect step_in("#step cut\nstep sew zigzag") == zigzag
-  expect parse("week 1#first\norder M 10 #rush") == parse("week 1\norder M 10")
+  expect parse("week 1{comment}\norder M 10{comment}") == parse("week 1\norder M 10")
+  expect parse("week 1#first") fails BadLine { line: 1, .. }
+  expect parse("week 1\norder M 10 #rush") fails BadLine { line: 2, .. }
 }
 
 // What a diary reads as, or why it's refused.
@@ -379,9 +384,10 @@ fn skirt_card(lines: Str) -> Text {
 }
 
 test "a for line replaces all of the nearest step's amounts, in its own sizes" {
-  lines = "permanent step cut: 100 satin; for P PP: 80 satin; step sew zigzag; for G: 1 satin #seam"
-    + "; step stones: 5 satin, 20 stone; trimming bead each; ; for G: 2 bead"
-    + "; for P:20 stone,5 satin; step hem"
+  lines =
+    "permanent step cut: 100 satin; for P PP: 80 satin; step sew zigzag; for G: 1 satin # seam"
+      + "; step stones: 5 satin, 20 stone; trimming bead each; ; for G: 2 bead"
+      + "; for P:20 stone,5 satin; step hem"
   card = parse(skirt_card(lines)).designs["a"].cards[0]
   hem = Step { name: "hem" }
   expect card.steps_for("M") == [cut, zigzag, stones, hem]

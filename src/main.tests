@@ -233,8 +233,8 @@ test "a color's number isn't taken for a comment" with scenarios {
   dyed = "design dyed\npart cape\nstep dye color #12: 5 satin\napprove dyed"
   expect run_on("stock diary", dyed) == CommandResult {
     exit_code: 1,
-    stderr: "costumes: line 37: a step can't have a # in it, and its comment needs a space "
-      + "on each side of the #\n",
+    stderr: "costumes: line 37: a step can't have a # unless its colon comes first, "
+      + "but a comment can go on its own line\n",
   }
 }
 
