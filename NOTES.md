@@ -22,6 +22,7 @@ These bind the command, and not the old tracker, whose revision handling breaks 
 14. A revision that leaves a size's steps and amounts as they were adds none of its pieces to the rework list.
 15. A cancellation changes no other size's order, and no piece whose number is still ordered.
 16. No piece in the workshop has a number beyond its size's order.
+17. No size gets past its first week without a part that all sizes from earlier weeks have, unless an approval drops it.
 
 ## Other rules
 - The command has no stock figures of its own, and asks the Python store for them.
@@ -42,6 +43,8 @@ These bind the command, and not the old tracker, whose revision handling breaks 
 - `cancel` takes the highest numbers even if they're finished and lower ones haven't been started.
 - A cancelled piece goes as in a plain `discard`, so trimmings that no revision has sent back go with it. That includes the pieces of a dropped part, and one whose steps have all been undone.
 - A size that has never been ordered has 0 on order. So cancelling it, or a size in the wrong case, is refused only in the weeks followed.
+- A size has just one first week, even if it's cancelled to 0 and ordered again.
+- A plain `drop` covers a size that's ordered later, even if every earlier size has since been given the part again. So that size isn't refused, and goes without the part.
 - A shortage is measured against finishing the whole order.
 - The first line that can't have happened stops the command, with its number and no report. Weeks after `--week` have to be readable, but aren't followed.
 - A line ends at any of Unicode's line breaks, such as LF, CR or both, and so does a comment.

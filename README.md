@@ -93,6 +93,13 @@ To go ahead, add `approve prova for G` to the diary. Then `cards` begins:
 
 For each part and size, the latest approval that sets that part and covers that size counts. So a plain `approve` replaces earlier approvals by size of the parts that it sets. A new part or a `drop` follows the same rule, so sizes may have different parts, and a size's outfits need just its own.
 
+### A size that's ordered late
+Say that the skirt was approved `for P M G`, which was every size so far, and GG is ordered weeks later. The command doesn't guess which skirt GG should have. So in that same week, approve a design for GG that sets the skirt, or one that drops it. Otherwise GG's first `order` line is refused:
+
+    size GG has no saia, which every earlier size has: approve or drop it for GG in week 7
+
+This goes for each part that, at the end of that week, is in the outfit of every size from earlier weeks. A size at 0 counts like any other. Any approval so far that covers the new size will do, and a plain one covers them all. **A part that only some earlier sizes have isn't checked,** and nothing is if there are no sizes from earlier weeks. Look at `cards` to see that a new size has all its parts.
+
 ### When dancers drop out
 Three dancers in size M leave. Don't correct `order M 140`, but add `cancel M 3` in the week that it happened. Numbers 138 to 140 are then no longer ordered, and their started pieces are discarded, whatever their part. What those took stays issued, and nothing returns to stock. With that line at the end of the example diary, `cards` has:
 
@@ -117,6 +124,7 @@ A refusal gives the line's number, and no report. These count in drafts and afte
 These count only in the weeks that are followed:
 - **Cancelling too many.** A `cancel` can't take off more than its size then has on order.
 - **A forgotten removal.** A `discard` is refused while the rework list has anything to salvage from a piece that it names. The message gives the first such piece, and the step to undo next. Write the `undo` first, or add `lost` if the trimmings really went with the piece. A piece with nothing listed to salvage, such as a botched one, can be discarded with the word or without it. A `cancel` is refused in the same way for the pieces that it would discard, but can't say `lost` itself.
+- **A late size that lacks a part,** as described above. It's checked at the end of the size's first week, so any other refusal in that week comes first, and `--if-approved` can't supply the part. Of several, the message gives the earliest `order` line, and then the part that was first approved.
 
 Other misspellings, such as `part sia` for `saia` or a wrong size in a `for` line, can't be told from a new name, and aren't caught.
 

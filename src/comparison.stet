@@ -21,10 +21,8 @@ pub type Both { pub readonly season: Season, pub readonly tracker: OldTracker }
 pub fn Both.new() -> Both { Both { season: Season.new(), tracker: OldTracker.open() } }
 
 pub fn Both.follow(edit self, week: Week) {
-  for entry in week.entries {
-    discarded = @season.record(entry)
-    @tracker.record(entry.event, discarded)
-  }
+  discarded = @season.follow_week(week)
+  for at, entry in week.entries { @tracker.record(entry.event, discarded[at]) }
 }
 
 pub fn week_by_week(catalog: [Material], weeks: [Week]) -> List<Comparison> {

@@ -23,16 +23,63 @@ pub fn follow(weeks: [Week]) -> Season {
 
   var season = Season.new()
   for week in weeks {
-    for entry in week.entries {
-      invariant every name: Text {
-        taken_back(name) + season.floor.on_pieces(name) <= given_out(name)
-      }
-
-      _ = season.record(entry)
+    invariant every name: Text {
+      taken_back(name) + season.floor.on_pieces(name) <= given_out(name)
     }
+
+    _ = season.follow_week(week)
   }
 
   season
+}
+
+// Returns what each of the week's entries threw away.
+pub fn Season.follow_week(edit self, week: Week) -> List<Discarded> {
+  // No week makes material out of nothing.
+  claim if succeeds {
+    every name: Text {
+      taken_back(name) + @floor.on_pieces(name) <= given_out(name) + (old @floor).on_pieces(name)
+    }
+  }
+
+  var discarded = List<Discarded>(), first_orders = Map<Text, Int>()
+  for entry in week.entries {
+    invariant every name: Text {
+      taken_back(name) + @floor.on_pieces(name) <= given_out(name) + (old @floor).on_pieces(name)
+    }
+
+    if entry.event is :order(size, _) and not @floor.orders.has(size) {
+      first_orders[size] = entry.line
+    }
+
+    discarded.push(@record(entry))
+  }
+
+  for size, line in first_orders {
+    if forgotten_part(@floor, size, first_orders) is some(part) {
+      message = "size {size} has no {part}, which every earlier size has: "
+        + "approve or drop it for {size} in week {week.number}"
+      fail BadLine { line, message }
+    }
+  }
+
+  discarded
+}
+
+// Finds the first part that's in the outfit of every size from earlier weeks, but that no approval
+// has set or dropped for this one. `first_orders` has the line of each size that's new this week.
+fn forgotten_part(floor: Workshop, size: Str, first_orders: Map<Text, Int>) -> Text? {
+  if floor.orders.all((other, _) => first_orders.has(other)) { return none }
+
+  for part, _ in floor.cards {
+    if floor.in_force(part, size) is none and floor.orders.all((other, _) => {
+      first_orders.has(other) or not floor.card(part, other).is_empty()
+    }) {
+      return part
+    }
+  }
+
+  none
 }
 
 pub fn Season.record(edit self, entry: Entry) -> Discarded {
