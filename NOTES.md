@@ -1,7 +1,7 @@
 # Notes
 
 ## Open questions
-- **Should `cancel` be able to throw away trimmings that are listed to be salvaged?** The ticket has it discard each started piece with a cancelled number, but rule 10 lets such trimmings go only on a line that says `lost`, and `cancel` has no such word. The rule is kept, so that line is refused until the piece's `undo`, or a `discard ... lost`, is written above it. If that's a chore, `cancel M 3 lost` could be added.
+None.
 
 ## Rules that must always hold
 These bind the command, and not the old tracker, whose revision handling breaks rules 1, 2, 3 and 14.
@@ -42,6 +42,7 @@ These bind the command, and not the old tracker, whose revision handling breaks 
 - `cards` names the design of the latest approval that counts, even if that left the size's steps as they were.
 - `cancel` takes the highest numbers even if they're finished and lower ones haven't been started.
 - A cancelled piece goes as in a plain `discard`, so trimmings that no revision has sent back go with it. That includes the pieces of a dropped part, and one whose steps have all been undone.
+- `cancel` has no `lost`, since a `discard ... lost` above it names just the pieces whose trimmings really went.
 - A size that has never been ordered has 0 on order. So cancelling it, or a size in the wrong case, is refused only in the weeks followed.
 - A size has just one first week, even if it's cancelled to 0 and ordered again.
 - A plain `drop` covers a size that's ordered later, even if every earlier size has since been given the part again. So that size isn't refused, and goes without the part.
