@@ -982,3 +982,43 @@ test "a late size needn't have a part that only some earlier sizes have" with sc
       """,
   }
 }
+
+test "the old tracker forgets finished skirts while their last step has another name"
+    with scenarios {
+  weeks = """
+    week 2
+    design b
+    part saia
+    permanent step corte: 150 cetim
+    step plumas: 8 pluma
+    step bainha
+    approve b
+    week 3
+    approve a
+    """
+  expect run_on_wing("compare diary", under_way + weeks) == CommandResult {
+    stdout: """
+      Week 1: approved a
+                                    Old  New  Difference
+      Complete outfits  M             2    2
+                        G             0    0
+      Sent back         none
+      Shortages         pluma (un)   24   24
+
+      Week 2: approved b
+                                    Old  New  Difference
+      Complete outfits  M             0    0
+                        G             0    0
+      Sent back         saia M        2    2
+      Shortages         pluma (un)   24   24
+
+      Week 3: approved a
+                                    Old  New  Difference
+      Complete outfits  M             2    2
+                        G             0    0
+      Sent back         saia M        4    0          -4
+      Shortages         pluma (un)    0   24         +24
+
+      """,
+  }
+}

@@ -95,3 +95,27 @@ test "an approval by size reaches only those sizes, until a plain one replaces i
   tracker.revise([sew])
   expect tracker.at_each_stage("skirt", "G") == [("sew", 0)]
 }
+
+test "it goes by the steps' names, when one is renamed, added, removed or moved" {
+  (names, stages, complete, sent_back_next) = each(
+    ("cut stones plumes", "3 cut, 3 stones, 2 plumes", 2, 6),
+    ("cut stones feathers", "3 cut, 5 stones, 0 feathers", 0, 8),
+    ("cut beads plumes", "6 cut, 0 beads, 2 plumes", 2, 6),
+    ("shape stones plumes", "0 shape, 3 stones, 2 plumes", 2, 6),
+    ("cut stones plumes hem", "3 cut, 3 stones, 2 plumes, 0 hem", 0, 8),
+    ("cut sew stones plumes", "3 cut, 0 sew, 3 stones, 2 plumes", 2, 6),
+    ("cut stones", "3 cut, 5 stones", 5, 3),
+    ("cut plumes", "6 cut, 2 plumes", 2, 6),
+    ("stones plumes", "3 stones, 2 plumes", 2, 6),
+    ("cut plumes stones", "3 cut, 0 plumes, 5 stones", 5, 3),
+    ("stones cut plumes", "0 stones, 6 cut, 2 plumes", 2, 6),
+  )
+  var tracker = halfway()
+  tracker.revise(names.words().map(name => Step { name }))
+  counts = tracker.at_each_stage("skirt", "M").map(((stage, pieces)) => "{pieces} {stage}")
+  expect counts.join(", ") == stages
+  expect tracker.complete_outfits("M") == complete and tracker.sent_back("skirt", "M") == 6
+
+  tracker.revise([cut, stones, white_plumes])
+  expect tracker.complete_outfits("M") == 2 and tracker.sent_back("skirt", "M") == sent_back_next
+}
