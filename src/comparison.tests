@@ -1,5 +1,6 @@
 // Writes random diaries, and checks the command's answers against a plain model of the workshop.
-// The old tracker follows them too, and has to agree until the first revision.
+// The old tracker follows them too. It has to agree until the first revision, and always has to
+// give the figures that README.md describes.
 import random
 import ./diary { BadLine, Entry, Event }
 import ./reports
@@ -40,6 +41,8 @@ const stocked: List<Text> = ["satin", "white", "gold"]
 fn letter_at(steps: Str, at: Int) -> Letter {
   Letter.from_name(steps[at..at + 1]) else panic("a card has only Letters")
 }
+
+fn letters_of(steps: Str) -> List<Letter> { List.filled_by(steps.size, at => letter_at(steps, at)) }
 
 // One part of an approved design, with its card written out for each size.
 data Approval { design: Text, part: Text, only: List<Text>?, by_size: Map<Text, Text> }
@@ -315,7 +318,7 @@ fn expect_same_cards(model: Model, both: Both, catalog: [Material]) {
   for part in parts {
     for size, ordered in model.ordered {
       card = model.card(part, size)
-      letters = List.filled_by(card.size, at => letter_at(card, at))
+      letters = letters_of(card)
       expect both.tracker.at_each_stage(part, size).map(stage => stage.0)
         == letters.map(letter => "{letter.step}")
       if model.latest(part, size) is some(approval) and card != "" {
@@ -333,6 +336,82 @@ fn expect_same_cards(model: Model, both: Both, catalog: [Material]) {
 
   printed = reports.cards(catalog, both.season.floor)
   expect printed.lines()[1..].map(line => line.words().list().join(" ")) == rows
+}
+
+// The old tracker's tally for a step: the pieces that have one of that name, from any design.
+fn Model.tally(self, part: Text, size: Text, step: Str) -> Int {
+  @pieces.count((key, piece) => {
+    key.0 == part and key.1 == size and letters_of(piece).any(letter => letter.step == step)
+  })
+}
+
+// The largest tally of the card's steps from this place on.
+fn Model.reached(self, part: Text, size: Text, at: Int) -> Int {
+  letters_of(@card(part, size))[at..].map(letter => @tally(part, size, letter.step)).max() else 0
+}
+
+// The tally of the card's last step.
+fn Model.taken_as_finished(self, part: Text, size: Text) -> Int {
+  @reached(part, size, max(@card(part, size).size - 1, 0))
+}
+
+// What the old tracker remembers, besides its tallies.
+type OldBooks {
+  sent_back: Map<(Text, Text), Int> = Map(),
+  stock: Map<Text, Int> = Map.of(stocked, name => (name, 0)),
+}
+
+fn OldBooks.follow(edit self, event: Event, was: Model, now: Model) {
+  if event is :receive(_) | :work(_, _) {
+    for name in stocked { @stock[name] += now.stock[name] - was.stock[name] }
+  }
+
+  for part in parts {
+    for size, _ in was.ordered {
+      finished = was.taken_as_finished(part, size)
+      edit count = @sent_back.get_or_insert((part, size), 0)
+      if now.latest(part, size) != was.latest(part, size) {
+        count =
+          (Letter.all.map(letter => was.tally(part, size, letter.step)).max() else 0) - finished
+        for at, letter in letters_of(was.card(part, size)) {
+          @stock["white"] += letter.white * (was.reached(part, size, at) - finished)
+          @stock["gold"] += letter.gold * (was.reached(part, size, at) - finished)
+        }
+      } else {
+        newly_finished = max(now.taken_as_finished(part, size) - finished, 0)
+        gone =
+          was.pieces.count((key, _) => (key.0, key.1) == (part, size) and not now.pieces.has(key))
+        count = max(count - newly_finished - gone, 0)
+      }
+    }
+  }
+}
+
+fn expect_old_figures(model: Model, books: OldBooks, both: Both, catalog: [Material]) {
+  var sent_back = List<Text>(), needed = Map.of(stocked, name => (name, 0))
+  for part in parts {
+    for size, ordered in model.ordered {
+      count = books.sent_back.get((part, size)) else 0
+      if count > 0 { sent_back.push("{part} {size} {count}") }
+
+      stages = both.tracker.at_each_stage(part, size)
+      for at, letter in letters_of(model.card(part, size)) {
+        reached = model.reached(part, size, at)
+        expect stages[at].1 == reached - model.reached(part, size, at + 1)
+        done = max(reached - count, model.taken_as_finished(part, size))
+        for (name, quantity) in letter.takes() { needed[name] += quantity * (ordered - done) }
+      }
+    }
+  }
+
+  expect both.sent_back().filter(row => row.by_old > 0).map(row => "{row.label} {row.by_old}")
+    == sent_back
+  expect both.shortages(catalog).map(row => row.by_old)
+    == stocked.map(name => max(needed[name] - books.stock[name], 0))
+  for row in both.outfits() {
+    wanted = parts.filter(part => model.card(part, row.label) != "")
+    expect row.by_old == (wanted.map(part => model.taken_as_finished(part, row.label)).min() else 0)
+  }
 }
 
 fn kind_of(event: Event) -> Str {
@@ -364,7 +443,7 @@ fn check_random_diary(seed: u64) -> Set<Text> {
   first_design = model.approve([("skirt", "csw"), ("hat", "csw")], none, edit rng)
   book = diary.parse(heading + "order M 3\norder G 3\n" + first_design)
   var entries = book.weeks[1].entries, both = followed(entries)
-  var seen = Set<Text>(), is_revised = false
+  var seen = Set<Text>(), is_revised = false, books = OldBooks {}
   for _ in 0..200 {
     var after = model
     (lines, is_possible) = after.act(edit rng)
@@ -394,11 +473,13 @@ fn check_random_diary(seed: u64) -> Set<Text> {
       if after.ordered[size] == 0 { seen.add("cancel to 0") }
     }
 
+    books.follow(added[0].event, model, after)
     model = after
     entries.extend(added)
     both.follow(Week { number: 1, entries: added })
     expect_same(model, both)
     expect_same_cards(model, both, book.materials.values())
+    expect_old_figures(model, books, both, book.materials.values())
     expect both.sent_back().all(row => row.by_old <= model.ordered[row.label.last_bytes(1)])
 
     seen.add(kind_of(added[0].event))
