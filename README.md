@@ -131,12 +131,37 @@ Other misspellings, such as `part sia` for `saia` or a wrong size in a `for` lin
 ## Why the trackers differ
 They agree until a part is approved for a second time in some size, which the old one takes as a revision even if nothing has changed. It's given each size's own steps, and an approval by size reaches only those sizes. It only keeps tallies, and can't tell one piece from another. So `compare` shows how many pieces each sends back, and equal counts may be of different pieces.
 
+Its tallies go by a step's **name** alone. Each is the number of pieces that have a step of that name, whatever its design, pattern or place. It takes the tally of the approved design's last step as the *finished* pieces, and the rest of the largest tally as *half made*.
+
 | After a revision | The old tracker | The command |
 |-|-|-|
-| Complete outfits | Still counts finished pieces of the earlier design | Counts only the approved design |
-| Sent back | Every half-made piece of the part in each size that's approved, changed or not, and no finished one | Just the pieces that have reached the changed step |
-| Trimmings | Books those on half-made pieces back in at each approval | Books them in when their removal is recorded |
-| Shortages | Budgets each piece that it sent back as a new one | Budgets the steps to be done again, and replacements |
+| Complete outfits | Counts the pieces that it now takes as finished, whichever design they follow and whatever other steps they lack | Counts only the approved design |
+| Sent back | All that it took as half made just before the approval, in each part and size that's approved, changed or not. The count then falls by one for each piece that gets the last step or is discarded. | Just the pieces that have reached the changed step |
+| Trimmings | Books those on the pieces that it sends back into stock, at each approval | Books them in when their removal is recorded |
+| Shortages | Budgets the pieces that it sent back as new ones, but nothing for as many as it now takes as finished | Budgets the steps to be done again, and replacements |
+
+### When a step is renamed, added, removed or moved
+While the last step keeps its name, the old tracker still counts the earlier design's finished pieces, and sends none of them back. If a revision ends with another name, its finished pieces change at once, and what it sends back changes at the part's next approval.
+
+`stages` lists the approved design's steps. For each, it takes the largest tally among that step and the later ones, and subtracts the largest among just the later ones. So a piece that has none of those names isn't shown, though the old tracker still sends it back.
+
+Say that 8 skirts have `corte`, 5 of them have `plumas` too, and 2 of those are finished with `barra`. Each of these revisions has the old tracker send back 6:
+
+| The revision | `stages` shows | Old complete outfits | Sent back at the next approval |
+|-|-|-|-|
+| Keeps the names and their order | 3 corte, 3 plumas, 2 barra | 2 | 6 |
+| Renames the last step | 3 corte, 5 plumas, 0 bainha | 0 | 8, with the finished ones |
+| Renames a middle step | 6 corte, 0 pedras, 2 barra | 2 | 6 |
+| Renames the first step | 0 molde, 3 plumas, 2 barra, so 3 skirts are missing | 2 | 6 |
+| Adds a last step | 3 corte, 3 plumas, 2 barra, 0 fita | 0 | 8, with the finished ones |
+| Adds an earlier step | 3 corte, 0 forro, 3 plumas, 2 barra | 2 | 6 |
+| Removes the last step | 3 corte, 5 plumas | 5 | 3 |
+| Removes a middle step | 6 corte, 2 barra | 2 | 6 |
+| Removes the first step | 3 plumas, 2 barra, so 3 skirts are missing | 2 | 6 |
+| Swaps the last two | 3 corte, 0 barra, 5 plumas | 5, though 3 have no `barra` | 3 |
+| Swaps the first two | 0 plumas, 6 corte, 2 barra | 2 | 6 |
+
+So renaming the example's `barra` to `bainha` takes the old tracker's complete outfits from 300 to 0. Approving `asas` again then sends back 300 finished skirts, which it also counts as complete.
 
 ## What's proved, and what's tested
 The proofs cover the command's own decisions, whatever state the workshop is in. They don't cover the old tracker's answers. Every report also depends on these jobs, which are **only tested**:
@@ -166,4 +191,4 @@ It's also proved what each line's check accepts:
 
 Besides that, a line is refused if a total is too large to count. Stock is checked on every call: no material is issued until the Python store has said that it has enough.
 
-The tests check random diaries against a plain model of the workshop. Those have patterns, steps with several materials or none, orders that grow and are cancelled, designs of two parts, amounts and approvals by size, and lines that can't have happened.
+The tests check random diaries against a plain model of the workshop. Those have patterns, steps with several materials or none, orders that grow and are cancelled, designs of two parts, amounts and approvals by size, and lines that can't have happened. The model also checks the old tracker's figures, as they're described above.
