@@ -51,3 +51,14 @@ for wings, sizes, outfits in [(30, 5, 20), (1, 800, 1)]:
     assert sum(row.endswith(f" {outfits} 0 -{outfits}") for row in last_week) == wings * sizes
     assert sum(row.endswith(f" 0 {outfits} +{outfits}") for row in last_week) == wings * sizes * 6
     assert seconds < SECONDS, f"compare took {seconds:.0f} s for {wings} wings of {sizes} sizes"
+
+# Following a diary is work in proportion to its lines and pieces, and `rework` does little else. No
+# report may cost much more than that, however the pieces are spread over wings, parts and sizes.
+# The last two also take the old tracker through the diary, which is about four times the work.
+for shape in [(1, 6, 1, 10000), (1, 6, 8000, 1), (1, 200, 200, 1), (60, 6, 5, 40)]:
+    parade(*shape, week_count=2)
+    _, plain = run("rework")
+    assert plain < SECONDS, f"rework took {plain:.0f} s for {shape}"
+    for command, factor in [("stock", 4), ("cards", 4), ("compare", 16), ("stages", 16)]:
+        _, seconds = run(command)
+        assert seconds < factor * (plain + 0.5), f"{command} took {seconds:.0f} s for {shape}"
