@@ -2,7 +2,7 @@
 import ./diary { Week }
 import ./materials { Material }
 import ./old_tracker { OldTracker }
-import ./progress
+import ./progress { Job }
 import ./season { Season }
 
 pub data Row { label: Text, by_old: Int, by_new: Int }
@@ -48,24 +48,28 @@ pub fn week_by_week(catalog: [Material], weeks: [Week]) -> List<Comparison> {
 fn has_a_figure(row: Row) -> Bool { row.by_old > 0 or row.by_new > 0 }
 
 fn Both.outfits(self) -> List<Row> {
-  @season.floor.orders.map((size, _) => Row {
+  progress.complete_outfits(@season.floor).map((size, outfits) => Row {
     label: size,
     by_old: @tracker.complete_outfits(size),
-    by_new: progress.complete_outfits(@season.floor, size),
+    by_new: outfits,
   })
 }
 
 // The old tracker has no piece numbers, so the lists can only be compared by their counts.
 fn Both.sent_back(self) -> List<Row> {
-  batches = progress.rework_list(@season.floor).map(job => job.batch)
+  by_old = @tracker.sent_back()
+  var by_new: progress.Tallies = Map()
+  for Job { batch, .. } in progress.rework_list(@season.floor) {
+    by_new.get_or_insert((batch.part, batch.size), 0) += batch.pieces()
+  }
+
   var rows = List<Row>()
   for part, _ in @season.floor.cards {
     for size, _ in @season.floor.orders {
-      listed = batches.filter(batch => batch.part == part and batch.size == size)
       rows.push(Row {
         label: "{part} {size}",
-        by_old: @tracker.sent_back(part, size),
-        by_new: listed.sum(batch => batch.pieces()),
+        by_old: by_old.get((part, size)) else 0,
+        by_new: by_new.get((part, size)) else 0,
       })
     }
   }

@@ -57,8 +57,8 @@ class OldTracker:
     def complete_outfits(self, size):
         return self.board.complete_outfits(size)
 
-    def sent_back(self, part, size):
-        return self.board.line(part, size).sent_back
+    def sent_back(self):
+        return {key: line.sent_back for key, line in self.board.lines.items() if line.sent_back}
 
     def shortages(self):
         short = self.board.shortages()

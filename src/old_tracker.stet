@@ -20,7 +20,7 @@ pub port OldTrackers {
 
   OldTracker.at_each_stage(self, part: Str, size: Str) readonly -> List<(Text, Count)>
   OldTracker.complete_outfits(self, size: Str) readonly -> Count
-  OldTracker.sent_back(self, part: Str, size: Str) readonly -> Count
+  OldTracker.sent_back(self) readonly -> Map<(Text, Text), Count>  // By part and size, unless 0.
   OldTracker.shortages(self) readonly -> Totals fails TooLarge
 }
 

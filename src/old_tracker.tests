@@ -24,6 +24,8 @@ fn OldTracker.revise(edit self, steps: [Step]) {
   @record(:approve(Frozen.of(design_of("skirt", steps)), :every_size), [])
 }
 
+fn OldTracker.skirts_sent_back(self) -> Int { @sent_back().get(("skirt", "M")) else 0 }
+
 test "it counts the pieces at each stage, the outfits and the shortages" {
   tracker = halfway()
   expect tracker.at_each_stage("skirt", "M") == [("cut", 3), ("stones", 3), ("plumes", 2)]
@@ -46,17 +48,17 @@ test "a cancellation lowers its order, and its pieces come off like any discards
   tracker.revise([cut, stones, white_plumes])
   tracker.record(:cancel("M", 4), [scrap_of("skirt", 7, [cut]), scrap_of("skirt", 8, [cut])])
   expect tracker.at_each_stage("skirt", "M") == [("cut", 1), ("stones", 3), ("plumes", 2)]
-  expect tracker.sent_back("skirt", "M") == 6 - 2
+  expect tracker.skirts_sent_back() == 6 - 2
   expect tracker.shortages()["satin"] == 4 * 105 - 225
 }
 
 test "a revision sends back all that's half made, and still counts the finished outfits" {
   var tracker = halfway()
   tracker.revise([cut, stones, gold_plumes])
-  expect tracker.sent_back("skirt", "M") == 6 and tracker.complete_outfits("M") == 2
+  expect tracker.skirts_sent_back() == 6 and tracker.complete_outfits("M") == 2
 
   tracker.record(:work(skirts(3, 4), ["plumes"]), [])
-  expect tracker.sent_back("skirt", "M") == 4
+  expect tracker.skirts_sent_back() == 4
 }
 
 test "each revision books the same trimmings in, before any has come off" {
@@ -72,7 +74,7 @@ test "it budgets each size's own amounts, and a change to one size sends back th
   tracker.approve(
     with_own_g([cut, stones, white_plumes], [short_cut, stones, gold_plumes]).cards[0]
   )
-  expect tracker.sent_back("skirt", "M") == 6
+  expect tracker.skirts_sent_back() == 6
 
   tracker.record(:order("G", 2), [])
   tracker.record(:work(g_skirts(1, 1), ["cut"]), [])
@@ -86,7 +88,7 @@ test "an approval by size reaches only those sizes, until a plain one replaces i
   tracker.record(:approve(Frozen.of(with_own_g([sew], [short_cut])), :only(["G"])), [])
   tracker.record(:approve(Frozen.of(design_of("hat", [sew])), :only(["G"])), [])
   expect tracker.at_each_stage("skirt", "G") == [("cut", 0)]
-  expect tracker.sent_back("skirt", "M") == 0 and tracker.complete_outfits("M") == 2
+  expect tracker.skirts_sent_back() == 0 and tracker.complete_outfits("M") == 2
   expect tracker.shortages()["stone"] == 100
 
   tracker.record(:order("GG", 1), [])
@@ -114,8 +116,8 @@ test "it goes by the steps' names, when one is renamed, added, removed or moved"
   tracker.revise(names.words().map(name => Step { name }))
   counts = tracker.at_each_stage("skirt", "M").map(((stage, pieces)) => "{pieces} {stage}")
   expect counts.join(", ") == stages
-  expect tracker.complete_outfits("M") == complete and tracker.sent_back("skirt", "M") == 6
+  expect tracker.complete_outfits("M") == complete and tracker.skirts_sent_back() == 6
 
   tracker.revise([cut, stones, white_plumes])
-  expect tracker.complete_outfits("M") == 2 and tracker.sent_back("skirt", "M") == sent_back_next
+  expect tracker.complete_outfits("M") == 2 and tracker.skirts_sent_back() == sent_back_next
 }

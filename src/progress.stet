@@ -5,31 +5,56 @@ import ./materials { Amount, TooLarge, Totals }
 import ./revision { Fate, agree }
 import ./workshop { Batch, Ticket, Workshop, is_approval }
 
-// Any finished pieces of one size go together, whatever their numbers.
-pub fn complete_outfits(floor: Workshop, size: Str) -> Int {
-  // Each outfit has a piece of its own for every part.
-  claim every part, _ in floor.cards {
-    floor.card(part, size).is_empty() or result <= matching_pieces(floor, part, size)
+// A figure for each part and size, which is 0 if it's left out. These are counted in one pass over
+// the pieces, since a parade has thousands of parts and sizes.
+pub type Tallies = Map<(Text, Text), Int>
+
+// The complete outfits of each ordered size. Any finished pieces of one size go together, whatever
+// their numbers.
+pub fn complete_outfits(floor: Workshop) -> Map<Text, Int> {
+  claim every size: Text { result.has(size) == floor.orders.has(size) }
+  claim every size, outfits in result { is_complete(floor, size, outfits) }
+
+  finished = finished_pieces(floor)
+  var complete = Map<Text, Int>()
+  for size, _ in floor.orders {
+    parts = floor.cards.keys().filter(part => not floor.card(part, size).is_empty())
+    complete[size] = parts.map(part => finished.get((part, size)) else 0).min() else 0
   }
 
-  // No outfit is missed, and there are none without a design.
-  claim if floor.cards.all((part, _) => floor.card(part, size).is_empty()) {
-    result == 0
-  } else {
-    any part, _ in floor.cards {
-      not floor.card(part, size).is_empty() and result == matching_pieces(floor, part, size)
+  complete
+}
+
+spec fn is_complete(floor: Workshop, size: Text, outfits: Int) -> Bool {
+  // Each outfit has a piece of its own for every part.
+  (every part, _ in floor.cards {
+    floor.card(part, size).is_empty() or outfits <= matching_pieces(floor, part, size)
+  })
+    // No outfit is missed, and there are none without a design.
+    and if floor.cards.all((part, _) => floor.card(part, size).is_empty()) {
+      outfits == 0
+    } else {
+      any part, _ in floor.cards {
+        not floor.card(part, size).is_empty() and outfits == matching_pieces(floor, part, size)
+      }
+    }
+}
+
+pub fn finished_pieces(floor: Workshop) -> Tallies {
+  claim every part: Text {
+    every size: Text {
+      (result.get((part, size)) else 0) == matching_pieces(floor, part, size)
     }
   }
 
-  parts = floor.cards.keys().filter(part => not floor.card(part, size).is_empty())
-  parts.map(part => finished_pieces(floor, part, size)).min() else 0
-}
+  var finished: Tallies = Map()
+  for ticket, done in floor.pieces {
+    if done == floor.card(ticket.part, ticket.size) {
+      finished.increment((ticket.part, ticket.size))
+    }
+  }
 
-pub fn finished_pieces(floor: Workshop, part: Str, size: Str) -> Int {
-  claim result == matching_pieces(floor, part, size)
-
-  card = floor.card(part, size)
-  floor.pieces.count((ticket, done) => ticket.part == part and ticket.size == size and done == card)
+  finished
 }
 
 spec fn matching_pieces(floor: Workshop, part: Str, size: Str) -> Int {
@@ -149,10 +174,12 @@ pub proof fn other_sizes_are_spared(
   }
 
   claim if was.orders.has(size) {
-    every part: Text { steps_left(now, part, size) == steps_left(was, part, size) }
+    every part: Text {
+      steps_left(now, kept_steps(now), part, size) == steps_left(was, kept_steps(was), part, size)
+    }
   }
 
-  claim complete_outfits(now, size) == complete_outfits(was, size)
+  claim complete_outfits(now).get(size) == complete_outfits(was).get(size)
 
   prove every part: Text { now.card(part, size) == was.card(part, size) }
   prove every part: Text {
@@ -198,10 +225,11 @@ pub fn still_to_salvage(floor: Workshop) -> Totals {
 
 // The materials that it would take to finish the order, with its rework and its replacements.
 pub fn still_needed(floor: Workshop) -> Totals {
+  kept = kept_steps(floor)
   var needed = List<Amount>()
   for part, _ in floor.cards {
     for size, _ in floor.orders {
-      for (step, pieces) in steps_left(floor, part, size) {
+      for (step, pieces) in steps_left(floor, kept, part, size) {
         needed.append(materials.times(step.amounts, pieces))
       }
     }
@@ -211,8 +239,9 @@ pub fn still_needed(floor: Workshop) -> Totals {
 }
 
 // Each step of the card, and how many of the ordered pieces still need it.
-fn steps_left(floor: Workshop, part: Str, size: Str) -> List<(Step, Int)> {
+fn steps_left(floor: Workshop, kept: KeptSteps, part: Str, size: Str) -> List<(Step, Int)> {
   require floor.orders.has(size)
+  proved require counts_kept_steps(kept, floor)
 
   claim result.size == floor.card(part, size).size
   claim every at, left in result {
@@ -222,23 +251,33 @@ fn steps_left(floor: Workshop, part: Str, size: Str) -> List<(Step, Int)> {
           - floor.pieces.entry_list().count(piece => keeps_step(floor, piece.key, part, size, at))
   }
 
-  var started = List<Int>()
-  for ticket, _ in floor.pieces {
-    invariant every at: Size {
-      started.count(usable => usable > at) == floor.pieces.entry_list()
-        .count(piece => not _rest.has(piece.key) and keeps_step(floor, piece.key, part, size, at))
-    }
-
-    if ticket.part == part and ticket.size == size { started.push(usable_steps(floor, ticket)) }
-  }
-
-  prove every at: Size {
-    started.count(usable => usable > at)
-      == floor.pieces.entry_list().count(piece => keeps_step(floor, piece.key, part, size, at))
-  }
-
   (card, ordered) = (floor.card(part, size), floor.orders[size])
-  List.filled_by(card.size, at => (card[at], ordered - started.count(usable => usable > at)))
+  List.filled_by(card.size, at => (card[at], ordered - (kept.get((part, size, at)) else 0)))
+}
+
+// For a part, a size and a place on their card, how many pieces can keep that step.
+type KeptSteps = Map<(Text, Text, Int), Int>
+
+fn kept_steps(floor: Workshop) -> KeptSteps {
+  claim counts_kept_steps(result, floor)
+
+  var kept: KeptSteps = Map()
+  for ticket, _ in floor.pieces {
+    for at in 0..usable_steps(floor, ticket) { kept.increment((ticket.part, ticket.size, at)) }
+  }
+
+  kept
+}
+
+spec fn counts_kept_steps(kept: KeptSteps, floor: Workshop) -> Bool {
+  every part: Text {
+    every size: Text {
+      every at: Size {
+        (kept.get((part, size, at)) else 0)
+          == floor.pieces.entry_list().count(piece => keeps_step(floor, piece.key, part, size, at))
+      }
+    }
+  }
 }
 
 // The piece is of this part and size, has the card's step at this place, and can keep it.

@@ -11,33 +11,33 @@ fn revised_to(steps: [Step]) -> Workshop {
 
 test "an outfit needs every part in its own size" {
   var floor = halfway()
-  expect complete_outfits(floor, "M") == 4
+  expect complete_outfits(floor)["M"] == 4
 
   floor.order("G", 10)
   floor.approve(design_of("hat", [cut]))
   _ = floor.work(Batch { part: "hat", size: "G", first: 1, last: 10 }, "cut")
-  expect complete_outfits(floor, "M") == 0 and complete_outfits(floor, "G") == 0
+  expect complete_outfits(floor)["M"] == 0 and complete_outfits(floor)["G"] == 0
 
   _ = floor.work(Batch { part: "hat", size: "M", first: 8, last: 10 }, "cut")
-  expect complete_outfits(floor, "M") == 3
+  expect complete_outfits(floor)["M"] == 3
 
   floor.approve(design_of("hat", []))
-  expect complete_outfits(floor, "M") == 4
+  expect complete_outfits(floor)["M"] == 4
 }
 
 test "an outfit of an earlier design counts again only if that design comes back" {
   var floor = revised_to([cut, sew, gold_plumes])
-  expect complete_outfits(floor, "M") == 0
+  expect complete_outfits(floor)["M"] == 0
 
   _ = floor.undo(skirts(1, 1), "plumes", [])
   floor.approve(design_of("skirt", [cut, sew, white_plumes]))
-  expect complete_outfits(floor, "M") == 3
+  expect complete_outfits(floor)["M"] == 3
   expect rework_list(floor).is_empty()
 }
 
 test "a new last step sends nothing back, but leaves nothing complete" {
   floor = revised_to([cut, sew, white_plumes, stones])
-  expect rework_list(floor).is_empty() and complete_outfits(floor, "M") == 0
+  expect rework_list(floor).is_empty() and complete_outfits(floor)["M"] == 0
 }
 
 test "the rework list groups consecutive pieces that need the same work" {
@@ -74,7 +74,7 @@ test "work, needs and verdicts go by each size's own amounts" {
 
   floor.approve(design_of("skirt", [cut, sew, white_plumes]))
   expect rework_list(floor) == [Job { batch: g_skirts(1, 1), fate: :give_up, undo: [] }]
-  expect complete_outfits(floor, "M") == 4
+  expect complete_outfits(floor)["M"] == 4
 }
 
 test "for each size, the latest approval that covers it counts" {
@@ -96,7 +96,7 @@ test "a part that's new for one size is no part of another's outfit" {
   var floor = halfway()
   floor.order("G", 2)
   floor.approve(design_of("hat", [gold_plumes]), :only(["G"]))
-  expect complete_outfits(floor, "M") == 4 and still_needed(floor)["gold"] == 12
+  expect complete_outfits(floor)["M"] == 4 and still_needed(floor)["gold"] == 12
   expect floor.work(Batch { ..g_skirts(1, 1), part: "hat" }, "plumes") succeeds
   expect floor.work(Batch { ..skirts(1, 1), part: "hat" }, "plumes") fails workshop.Refusal {
     reason: :no_card,
@@ -110,6 +110,6 @@ test "a part that's dropped for one size is given up in just that size" {
   _ = floor.work(g_skirts(1, 2), "cut")
   floor.approve(design_of("skirt", []), :only(["G"]))
   expect rework_list(floor) == [Job { batch: g_skirts(1, 2), fate: :give_up, undo: [] }]
-  expect complete_outfits(floor, "M") == 4 and complete_outfits(floor, "G") == 0
+  expect complete_outfits(floor)["M"] == 4 and complete_outfits(floor)["G"] == 0
   expect still_needed(floor) == still_needed(halfway())
 }

@@ -54,10 +54,11 @@ fn job_row(job: Job) -> List<Text> {
 
 pub fn cards(catalog: [Material], floor: Workshop) -> Text {
   var rows: List<List<Text>> = [["Part", "Size", "Design", "Finished", "One piece takes"]]
+  tallies = progress.finished_pieces(floor)
   for part, _ in floor.cards {
     for size, ordered in floor.orders {
       if floor.in_force(part, size) is some(card) and not card.steps.is_empty() {
-        finished = "{progress.finished_pieces(floor, part, size)} of {ordered}"
+        finished = "{tallies.get((part, size)) else 0} of {ordered}"
         rows.push([part, size, card.design, finished, one_piece_takes(catalog, card.steps)])
       }
     }

@@ -54,8 +54,9 @@ class Board:
         return min((self.line(part, size).finished() for part in parts), default=0)
 
     def shortages(self):
-        needs = Counter()
-        for part in self.cards:
+        needs = {}
+        for part, card in self.cards.items():
             for size, ordered in self.orders.items():
-                needs += self.line(part, size).needs(ordered)
+                if card.stages_for(size):
+                    self.line(part, size).add_needs(needs, ordered)
         return self.store.shortages(needs)

@@ -1,6 +1,7 @@
 """A production line, which makes one part in one size, and counts its pieces at each stage."""
 from collections import Counter
 from dataclasses import dataclass
+from itertools import accumulate
 
 
 @dataclass
@@ -18,15 +19,14 @@ class Line:
         self.tallies = Counter()
         self.sent_back = 0
 
-    def reached(self, index):
-        """A piece that's through a later stage is taken to be through this one too."""
-        return max((self.tallies[stage.name] for stage in self.stages[index:]), default=0)
+    def reached(self):
+        """A count for each stage. A piece that's through a later one is taken to be through it too."""
+        tallies = [self.tallies[stage.name] for stage in reversed(self.stages)]
+        return list(accumulate(tallies, max))[::-1]
 
     def at_each_stage(self):
-        return {
-            stage.name: self.reached(index) - self.reached(index + 1)
-            for index, stage in enumerate(self.stages)
-        }
+        reached = self.reached() + [0]
+        return {stage.name: reached[index] - reached[index + 1] for index, stage in enumerate(self.stages)}
 
     def finished(self):
         return self.tallies[self.stages[-1].name] if self.stages else 0
@@ -37,7 +37,7 @@ class Line:
         self.tallies[stage_name] += count
         if stage is self.stages[-1]:
             self.cross_off(count)
-        return times(stage.materials, count)
+        return {material: quantity * count for material, quantity in stage.materials.items()}
 
     def undo(self, stage_name, count):
         self.tallies[stage_name] -= count
@@ -55,21 +55,20 @@ class Line:
 
         Returns the trimmings on the half-made pieces, which are expected back.
         """
-        expected = Counter()
-        for index, stage in enumerate(self.stages):
-            expected += times(stage.trimmings, self.reached(index) - self.finished())
-        self.sent_back = max(self.tallies.values(), default=0) - self.finished()
+        expected, finished = {}, self.finished()
+        for stage, reached in zip(self.stages, self.reached()):
+            add_times(expected, stage.trimmings, reached - finished)
+        self.sent_back = max(self.tallies.values(), default=0) - finished
         self.stages = stages
         return expected
 
-    def needs(self, ordered):
+    def add_needs(self, needs, ordered):
         """A piece that was sent back is budgeted as a new one."""
-        needed = Counter()
-        for index, stage in enumerate(self.stages):
-            done = max(self.reached(index) - self.sent_back, self.finished())
-            needed += times(stage.materials, ordered - done)
-        return needed
+        finished = self.finished()
+        for stage, reached in zip(self.stages, self.reached()):
+            add_times(needs, stage.materials, ordered - max(reached - self.sent_back, finished))
 
 
-def times(quantities, count):
-    return Counter({material: quantity * count for material, quantity in quantities.items()})
+def add_times(totals, quantities, count):
+    for material, quantity in quantities.items():
+        totals[material] = totals.get(material, 0) + quantity * count
