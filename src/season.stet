@@ -42,6 +42,7 @@ pub fn Season.follow_week(edit self, week: Week) -> List<Discarded> {
     }
   }
 
+  has_earlier_sizes = not @floor.orders.is_empty()
   var discarded = List<Discarded>(), first_orders = Map<Text, Int>()
   for entry in week.entries {
     invariant every name: Text {
@@ -56,7 +57,7 @@ pub fn Season.follow_week(edit self, week: Week) -> List<Discarded> {
   }
 
   for size, line in first_orders {
-    if forgotten_part(@floor, size, first_orders) is some(part) {
+    if has_earlier_sizes and forgotten_part(@floor, size, first_orders) is some(part) {
       message = "size {size} has no {part}, which every earlier size has: "
         + "approve or drop it for {size} in week {week.number}"
       fail BadLine { line, message }
@@ -69,8 +70,6 @@ pub fn Season.follow_week(edit self, week: Week) -> List<Discarded> {
 // Finds the first part that's in the outfit of every size from earlier weeks, but that no approval
 // has set or dropped for this one. `first_orders` has the line of each size that's new this week.
 fn forgotten_part(floor: Workshop, size: Str, first_orders: Map<Text, Int>) -> Text? {
-  if floor.orders.all((other, _) => first_orders.has(other)) { return none }
-
   for part, _ in floor.cards {
     if floor.in_force(part, size) is none and floor.orders.all((other, _) => {
       first_orders.has(other) or not floor.card(part, other).is_empty()
