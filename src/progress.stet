@@ -49,6 +49,17 @@ pub fn finished_pieces(floor: Workshop) -> Tallies {
 
   var finished: Tallies = Map()
   for ticket, done in floor.pieces {
+    invariant every part: Text {
+      every size: Text {
+        (finished.get((part, size)) else 0) == floor.pieces.entry_list().count(piece => {
+          not _rest.has(piece.key)
+            and piece.key.part == part
+            and piece.key.size == size
+            and piece.value == floor.card(part, size)
+        })
+      }
+    }
+
     if done == floor.card(ticket.part, ticket.size) {
       finished.increment((ticket.part, ticket.size))
     }
@@ -263,7 +274,26 @@ fn kept_steps(floor: Workshop) -> KeptSteps {
 
   var kept: KeptSteps = Map()
   for ticket, _ in floor.pieces {
-    for at in 0..usable_steps(floor, ticket) { kept.increment((ticket.part, ticket.size, at)) }
+    invariant every part: Text {
+      every size: Text {
+        every at: Size {
+          (kept.get((part, size, at)) else 0) == floor.pieces.entry_list().count(
+            piece => not _rest.has(piece.key) and keeps_step(floor, piece.key, part, size, at)
+          )
+        }
+      }
+    }
+
+    spec before = kept
+    for at in 0..usable_steps(floor, ticket) {
+      invariant every key: (Text, Text, Int) {
+        (kept.get(key) else 0)
+          == (before.get(key) else 0)
+            + Int(key.0 == ticket.part and key.1 == ticket.size and 0 <= key.2 < at)
+      }
+
+      kept.increment((ticket.part, ticket.size, at))
+    }
   }
 
   kept
