@@ -23,6 +23,7 @@ These bind the command, and not the old tracker, whose revision handling breaks 
 15. A cancellation changes no other size's order, and no piece whose number is still ordered.
 16. No piece in the workshop has a number beyond its size's order.
 17. No size gets past its first week without a part that all sizes from earlier weeks have, unless an approval drops it.
+18. The checks on `#` and on late sizes only refuse. A diary that passes them gives the same reports as it would without them.
 
 ## Other rules
 - The command has no stock figures of its own, and asks the Python store for them.

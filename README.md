@@ -176,6 +176,7 @@ The proofs cover the command's own decisions, whatever state the workshop is in.
 | Orders | An `order` adds its outfits to its own size, and only `order` and `cancel` change an order. No piece has a number beyond its size's order. | |
 | Cancellations | A `cancel` takes its outfits off its own size, and removes each piece with one of those numbers. It changes no other size's order, no approved design and no piece whose number is still ordered. | That a size at 0 keeps its place in the reports |
 | Approvals | An approval puts its design's steps and name in force for the parts that it sets, in the sizes that it covers. It changes no other part or size, no order and no piece. | |
+| Late sizes | A week isn't accepted if a size that's new in it ends without a part that every size from earlier weeks then has, unless an approval has dropped that part for it. | That the check refuses no other week, and which line, size and part it names |
 | Other sizes | An approval for some sizes changes no other size's rework or complete outfits, or how many of its pieces still need each step. | |
 | Continue, rework or give up | A revision doesn't change the fate of a piece that hasn't reached the changed step. Rework goes back to the first changed step and no further. Nobody is told to undo a permanent step. Unless its part is dropped, no piece is given up that undoing could save. | The count of the pieces that have each fate |
 | The rework list | Each piece that doesn't match the approved design is listed once, with its fate and the steps to undo, and no other piece is. An approval adds no piece that hasn't reached the changed step, or whose size's steps and amounts it leaves as they were. | That neighbors share a line, and the amounts to salvage |

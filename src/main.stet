@@ -28,6 +28,9 @@ claim never uses Workshop.undo except [Season.apply]
 claim never uses Workshop.discard except [Season.apply]
 claim never uses Workshop.cancel except [Season.apply]
 
+// Nor can a line be followed without the check at the end of its week.
+claim never uses Season.apply except [Season.follow_week]
+
 // Decides which half-made costumes can continue, need rework or give up their trimmings.
 data Options {
   week: Quantity?,  // stop at the end of week N

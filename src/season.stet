@@ -35,6 +35,14 @@ pub fn follow(weeks: [Week]) -> Season {
 
 // Returns what each of the week's entries threw away.
 pub fn Season.follow_week(edit self, week: Week) -> List<Discarded> {
+  // No size gets past its first week without a part that all sizes from earlier weeks have, unless
+  // an approval drops it.
+  claim if succeeds {
+    every size: Text {
+      every part: Text { not is_left_out(old @floor, @floor, size, part) }
+    }
+  }
+
   // No week makes material out of nothing.
   claim if succeeds {
     every name: Text {
@@ -49,6 +57,11 @@ pub fn Season.follow_week(edit self, week: Week) -> List<Discarded> {
       taken_back(name) + @floor.on_pieces(name) <= given_out(name) + (old @floor).on_pieces(name)
     }
 
+    invariant every size: Text {
+      @floor.orders.has(size) == ((old @floor.orders).has(size) or first_orders.has(size))
+        and not ((old @floor.orders).has(size) and first_orders.has(size))
+    }
+
     if entry.event is :order(size, _) and not @floor.orders.has(size) {
       first_orders[size] = entry.line
     }
@@ -57,6 +70,12 @@ pub fn Season.follow_week(edit self, week: Week) -> List<Discarded> {
   }
 
   for size, line in first_orders {
+    invariant every checked: Text {
+      every part: Text {
+        _rest.has(checked) or not is_left_out(old @floor, @floor, checked, part)
+      }
+    }
+
     if has_earlier_sizes and forgotten_part(@floor, size, first_orders) is some(part) {
       message = "size {size} has no {part}, which every earlier size has: "
         + "approve or drop it for {size} in week {week.number}"
@@ -67,9 +86,29 @@ pub fn Season.follow_week(edit self, week: Week) -> List<Discarded> {
   discarded
 }
 
+// The size was first ordered in the week that went from `was` to `now`. There are sizes from
+// earlier weeks, and each has the part, but no approval has set or dropped it for this one.
+spec fn is_left_out(was: Workshop, now: Workshop, size: Text, part: Text) -> Bool {
+  now.orders.has(size)
+    and not was.orders.has(size)
+    and not was.orders.is_empty()
+    and (every earlier, _ in was.orders { not now.card(part, earlier).is_empty() })
+    and now.in_force(part, size) is none
+}
+
 // Finds the first part that's in the outfit of every size from earlier weeks, but that no approval
 // has set or dropped for this one. `first_orders` has the line of each size that's new this week.
 fn forgotten_part(floor: Workshop, size: Str, first_orders: Map<Text, Int>) -> Text? {
+  claim if result is none {
+    every part: Text {
+      not floor.cards.has(part)
+        or floor.in_force(part, size) is not none
+        or any other, _ in floor.orders {
+          not first_orders.has(other) and floor.card(part, other).is_empty()
+        }
+    }
+  }
+
   for part, _ in floor.cards {
     if floor.in_force(part, size) is none and floor.orders.all((other, _) => {
       first_orders.has(other) or not floor.card(part, other).is_empty()
@@ -109,6 +148,14 @@ fn Season.apply(edit self, event: Event) -> Discarded {
 
   claim if succeeds and event is :cancel(size, outfits) {
     is_cancellation(old @floor, @floor, size, outfits)
+  }
+
+  // A size is among the orders from its first `order` on, even at 0.
+  claim if succeeds {
+    every size: Text {
+      @floor.orders.has(size)
+        == ((old @floor.orders).has(size) or event is :order(named, _) and named == size)
+    }
   }
 
   claim if event is :receive(_) { identical(@floor.orders, old @floor.orders) }
