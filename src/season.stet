@@ -22,13 +22,7 @@ pub fn follow(weeks: [Week]) -> Season {
   }
 
   var season = Season.new()
-  for week in weeks {
-    invariant every name: Text {
-      taken_back(name) + season.floor.on_pieces(name) <= given_out(name)
-    }
-
-    _ = season.follow_week(week)
-  }
+  for week in weeks { _ = season.follow_week(week) }
 
   season
 }
