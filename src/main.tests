@@ -1,6 +1,7 @@
 // These run the real main, and the real Python, on a simulated machine.
 import server/scenarios { CommandResult, run_command, start_command, write_file }
 
+// A test's own lines begin at line 35.
 const three_weeks = """
   material satin cm
   trimming white each
@@ -39,7 +40,7 @@ const three_weeks = """
 
   """
 
-fn run_with_diary(arguments: Str, text: Str) -> CommandResult {
+fn run(arguments: Str, text: Str) -> CommandResult {
   var outcome = CommandResult {}
   scenarios.run(main, autostart: false, () => {
     write_file("diary", text)
@@ -49,13 +50,22 @@ fn run_with_diary(arguments: Str, text: Str) -> CommandResult {
   outcome
 }
 
-// Runs the command on those weeks, with more lines from line 35 on.
-fn run_on(arguments: Str, more_lines: Str = "") -> CommandResult {
-  run_with_diary(arguments, three_weeks + more_lines)
+// A test that calls one of these two runs once for each of its commands.
+fn each_command() -> Str { each("rework", "stock", "cards", "compare", "stages") }
+
+fn each_what_if_command() -> Str { each("rework", "stock", "cards") }
+
+fn refusal(message: Str) -> CommandResult {
+  CommandResult { exit_code: 1, stderr: "costumes: {message}\n" }
+}
+
+// Every command has to refuse this diary.
+fn expect_refusal(text: Str, message: Str, options: Str = "") {
+  expect run("{each_command()} diary {options}", text) == refusal(message)
 }
 
 test "an approval leaves the trimmings out of stock" with scenarios {
-  expect run_on("stock diary --week 2") == CommandResult {
+  expect run("stock diary --week 2", three_weeks) == CommandResult {
     stdout: """
       Material  Unit  Received  Issued  Salvaged  On hand  Needed  Short  To salvage
       satin     cm         900     800         0      100     200    100           0
@@ -67,7 +77,7 @@ test "an approval leaves the trimmings out of stock" with scenarios {
 }
 
 test "a recorded removal returns the sound trimmings to stock" with scenarios {
-  expect run_on("stock diary") == CommandResult {
+  expect run("stock diary", three_weeks) == CommandResult {
     stdout: """
       Material  Unit  Received  Issued  Salvaged  On hand  Needed  Short  To salvage
       satin     cm         900     800         0      100     200    100           0
@@ -89,18 +99,19 @@ test "a line that can't have happened stops the report" with scenarios {
     ("discard skirt M 1-{Int.max_value()}", "skirt M 9 hasn't been started"),
     ("order M", "expected order SIZE OUTFITS"),
   )
-  expect run_on("stock diary", line)
-    == CommandResult { exit_code: 1, stderr: "costumes: line 35: {message}\n" }
+  expect_refusal(three_weeks + line, "line 35: {message}")
 }
 
 test "work that takes too much to count stops the report" with scenarios {
   vast = "design vast\npart cape\nstep cut: {Int.max_value()} satin\napprove vast\n"
-  expect run_on("rework diary", vast + "work cape M 1-2 cut")
-    == CommandResult { exit_code: 1, stderr: "costumes: line 39: a total is too large to count\n" }
+  expect_refusal(
+    three_weeks + vast + "work cape M 1-2 cut",
+    "line 39: a total is too large to count",
+  )
 }
 
 test "a missing diary or a wrong option exits with 2" with scenarios {
-  expect run_on(each("stock missing", "stock diary --week 0")).exit_code == 2
+  expect run(each("stock missing", "stock diary --week 0"), three_weeks).exit_code == 2
 }
 
 test "lost output exits with 3" with scenarios {
@@ -114,20 +125,20 @@ test "lost output exits with 3" with scenarios {
 }
 
 test "the weeks after --week are read, but aren't followed" with scenarios {
-  command = each("rework", "stock", "cards", "compare", "stages")
+  command = each_command()
   impossible = "week 4\nundo skirt M 1-5 plumes"
-  expect run_on("{command} diary --week 3", impossible)
-    == CommandResult { stdout: run_on("{command} diary").stdout }
-  expect run_on("{command} diary --week 4", impossible)
-    == CommandResult { exit_code: 1, stderr: "costumes: line 36: skirt M 1 has nothing to undo\n" }
-  expect run_on("{command} diary --week 3", "week 4\norder M")
-    == CommandResult { exit_code: 1, stderr: "costumes: line 36: expected order SIZE OUTFITS\n" }
+  expect run("{command} diary --week 3", three_weeks + impossible)
+    == CommandResult { stdout: run("{command} diary", three_weeks).stdout }
+  expect run("{command} diary --week 4", three_weeks + impossible)
+    == refusal("line 36: skirt M 1 has nothing to undo")
+  expect run("{command} diary --week 3", three_weeks + "week 4\norder M")
+    == refusal("line 36: expected order SIZE OUTFITS")
 }
 
 test "the rework list leaves out the pieces that haven't reached the change" with scenarios {
-  expect run_on("rework diary --week 1").stdout
+  expect run("rework diary --week 1", three_weeks).stdout
     == "Started pieces: 8 to continue, 0 to rework, 0 to give up.\n"
-  expect run_on("rework diary --week 2").stdout == """
+  expect run("rework diary --week 2", three_weeks).stdout == """
     Started pieces: 3 to continue, 5 to rework, 0 to give up.
 
     Part   Size  Numbers  Fate    What to do             To salvage
@@ -147,7 +158,7 @@ test "a revision that only makes a step permanent sends back the pieces that hav
         permanent step hem
     approve glued
     """
-  expect run_on("rework diary", glued_hem).stdout == """
+  expect run("rework diary", three_weeks + glued_hem).stdout == """
     Started pieces: 7 to continue, 1 to rework, 0 to give up.
 
     Part   Size  Numbers  Fate    What to do  To salvage
@@ -157,7 +168,7 @@ test "a revision that only makes a step permanent sends back the pieces that hav
 }
 
 test "a draft can be tried before it's approved" with scenarios {
-  expect run_on("rework diary --if-approved short").stdout == """
+  expect run("rework diary --if-approved short", three_weeks).stdout == """
     Started pieces: 0 to continue, 0 to rework, 8 to give up.
 
     Part   Size  Numbers  Fate     What to do                      To salvage
@@ -165,14 +176,14 @@ test "a draft can be tried before it's approved" with scenarios {
     skirt  M     2-8      give up  discard
 
     """
-  expect run_on("stock diary --if-approved short").stdout.lines()[1].words().list()
+  expect run("stock diary --if-approved short", three_weeks).stdout.lines()[1].words().list()
     == ["satin", "cm", "900", "800", "0", "100", "800", "700", "0"]
-  expect run_on("rework diary --if-approved long")
-    == CommandResult { exit_code: 1, stderr: "costumes: the diary has no design named long\n" }
+  expect run("rework diary --if-approved long", three_weeks)
+    == refusal("the diary has no design named long")
 }
 
 test "the trackers agree until the design changes" with scenarios {
-  expect run_on("compare diary --week 2").stdout == """
+  expect run("compare diary --week 2", three_weeks).stdout == """
     Week 1: approved first
                                     Old  New  Difference
     Complete outfits  M               2    2
@@ -191,7 +202,7 @@ test "the trackers agree until the design changes" with scenarios {
 }
 
 test "the old tracker's stage counts are shown" with scenarios {
-  expect run_on("stages diary --week 1").stdout == """
+  expect run("stages diary --week 1", three_weeks).stdout == """
     Part   Size  Pieces at each stage
     skirt  M     3 cut, 3 plumes, 2 hem
 
@@ -199,13 +210,13 @@ test "the old tracker's stage counts are shown" with scenarios {
 }
 
 test "a dropped part has no stage counts" with scenarios {
-  expect run_on("stages diary", "design bare\ndrop skirt\napprove bare")
+  expect run("stages diary", three_weeks + "design bare\ndrop skirt\napprove bare")
     == CommandResult { stdout: "Part  Size  Pieces at each stage\n" }
 }
 
 test "a comment doesn't hide the line after it, however its own line ends" with scenarios {
   line_break = each("\r", "\u{2028}")
-  expect run_on("rework diary", "# Agreed at rehearsal.{line_break}approve short").stdout
+  expect run("rework diary", three_weeks + "# Agreed at rehearsal.{line_break}approve short").stdout
     .starts_with("Started pieces: 0 to continue, 0 to rework, 8 to give up.")
 }
 
@@ -219,28 +230,29 @@ test "a character that can't be seen doesn't give pieces up" with scenarios {
         step hem
     approve pasted
     """
-  expect run_on("rework diary", pasted)
+  expect run("rework diary", three_weeks + pasted)
     == CommandResult { stdout: "Started pieces: 8 to continue, 0 to rework, 0 to give up.\n" }
 }
 
 test "a design can be tried by its name, typed as in the diary or as it looks" with scenarios {
   draft = "design pae\u{ad}te\u{302}\ndrop skirt"
-  expect run_on("rework diary --if-approved {each("pae\u{ad}te\u{302}", "paetê")}", draft).stdout
-    .starts_with("Started pieces: 0 to continue, 0 to rework, 8 to give up.")
+  expect run(
+    "rework diary --if-approved {each("pae\u{ad}te\u{302}", "paetê")}",
+    three_weeks + draft,
+  ).stdout.starts_with("Started pieces: 0 to continue, 0 to rework, 8 to give up.")
 }
+
+const no_colon_first =
+  "a step can't have a # unless its colon comes first, but a comment can go on its own line"
 
 test "a color's number isn't taken for a comment" with scenarios {
   dyed = "design dyed\npart cape\nstep dye color #12: 5 satin\napprove dyed"
-  expect run_on("stock diary", dyed) == CommandResult {
-    exit_code: 1,
-    stderr: "costumes: line 37: a step can't have a # unless its colon comes first, "
-      + "but a comment can go on its own line\n",
-  }
+  expect_refusal(three_weeks + dyed, "line 37: {no_colon_first}")
 }
 
 test "a revision can declare its new material just above the step that takes it" with scenarios {
   beaded = "design beaded\npart cape\ntrimming bead each\nstep beads: 3 bead\napprove beaded"
-  outcome = run_on("stock diary", beaded)
+  outcome = run("stock diary", three_weeks + beaded)
   expect outcome.stderr == ""
   expect outcome.stdout.lines()[4].words().list()
     == ["bead", "each", "0", "0", "0", "0", "30", "30", "0"]
@@ -265,13 +277,6 @@ const ten_skirts = """
 
   """
 
-// Every command has to refuse a diary that goes on with these lines.
-fn expect_refusal(more_lines: Str, message: Str, options: Str = "") {
-  command = each("rework", "stock", "cards", "compare", "stages")
-  expect run_with_diary("{command} diary {options}", ten_skirts + more_lines)
-    == CommandResult { exit_code: 1, stderr: "costumes: {message}\n" }
-}
-
 test "a forgotten colon is refused, even in a draft or after --week" with scenarios {
   revision = """
     design b
@@ -281,7 +286,7 @@ test "a forgotten colon is refused, even in a draft or after --week" with scenar
     week 2
     """
   expect_refusal(
-    revision + each("\napprove b", ""),
+    ten_skirts + revision + each("\napprove b", ""),
     "line 17: the colon is missing before 150 cetim",
     each("", "--week 1"),
   )
@@ -303,7 +308,7 @@ test "other patterns can have numbers and materials, and a part can be dropped a
     week 2
     approve b
     """
-  expect run_with_diary("stock diary", ten_skirts + revisions) == CommandResult {
+  expect run("stock diary", ten_skirts + revisions) == CommandResult {
     stdout: """
       Material  Unit  Received  Issued  Salvaged  On hand  Needed  Short  To salvage
       cetim     cm        2000    1500         0      500     600    100           0
@@ -322,23 +327,23 @@ test "a stray capital in a part is refused" with scenarios {
     week 2
     """
   expect_refusal(
-    revision + each("\napprove b", ""),
+    ten_skirts + revision + each("\napprove b", ""),
     "line 16: Saia differs from the earlier saia only in upper and lower case",
   )
 }
 
 test "a stray capital in a size is refused, even if it's accented or after --week" with scenarios {
   expect_refusal(
-    "order único 2\nweek 2\norder M 1\norder Único 5",
+    ten_skirts + "order único 2\nweek 2\norder M 1\norder Único 5",
     "line 18: Único differs from the earlier único only in upper and lower case",
     each("", "--week 1"),
   )
 }
 
 test "a drop that drops nothing is refused, even in a draft or after --week" with scenarios {
-  expect_refusal("design b\ndrop cpa", "line 16: no part named cpa comes before this")
+  expect_refusal(ten_skirts + "design b\ndrop cpa", "line 16: no part named cpa comes before this")
   expect_refusal(
-    "week 2\ndesign b\ndrop Capa\napprove b",
+    ten_skirts + "week 2\ndesign b\ndrop Capa\napprove b",
     "line 17: no part named Capa comes before this",
     "--week 1",
   )
@@ -363,7 +368,7 @@ test "a discard, lost or not, returns nothing to stock" with scenarios {
     discard saia M 6-8
     discard saia M 9-10 lost
     """
-  expect run_with_diary("stock diary", ten_skirts + wider_cut + discards) == CommandResult {
+  expect run("stock diary", ten_skirts + wider_cut + discards) == CommandResult {
     stdout: """
       Material  Unit  Received  Issued  Salvaged  On hand  Needed  Short  To salvage
       cetim     cm        2000    1500         0      500    2100   1600           0
@@ -374,18 +379,18 @@ test "a discard, lost or not, returns nothing to stock" with scenarios {
 }
 
 test "a botched piece can be discarded with the word lost or without it" with scenarios {
-  command = "{each("rework", "stock", "cards", "compare", "stages")} diary"
-  plain = run_with_diary(command, ten_skirts + "discard saia M 4-7")
-  expect plain.exit_code == 0 and plain != run_with_diary(command, ten_skirts)
-  expect run_with_diary(command, ten_skirts + "discard saia M 4-7 lost") == plain
+  command = "{each_command()} diary"
+  plain = run(command, ten_skirts + "discard saia M 4-7")
+  expect plain.exit_code == 0 and plain != run(command, ten_skirts)
+  expect run(command, ten_skirts + "discard saia M 4-7 lost") == plain
 }
 
 const undo_or_lose =
-  "has trimmings to salvage: undo plumas next, or end this line with lost if " + "they went with it"
+  "has trimmings to salvage: undo plumas next, or end this line with lost if they went with it"
 
 test "a forgotten removal is refused, on a piece that's given up" with scenarios {
   expect_refusal(
-    wider_cut + "undo saia M 1-3 plumas\ndiscard saia M 1-10",
+    ten_skirts + wider_cut + "undo saia M 1-3 plumas\ndiscard saia M 1-10",
     "line 22: saia M 4 {undo_or_lose}",
   )
 }
@@ -401,23 +406,22 @@ test "a forgotten removal is refused, on a piece that's to be reworked" with sce
     approve b
     discard saia M 4
     """
-  expect_refusal(more_plumes, "line 22: saia M 4 {undo_or_lose}")
+  expect_refusal(ten_skirts + more_plumes, "line 22: saia M 4 {undo_or_lose}")
 }
 
 test "lost pieces leave both trackers, with all that's on them" with scenarios {
   text = ten_skirts + wider_cut + "discard saia M 1-10 lost"
-  expect run_with_diary("stages diary", text).stdout.lines()[1] == "saia  M     0 corte, 0 plumas"
-  expect run_with_diary("stock diary", text).stdout.lines()[2].words().list()
+  expect run("stages diary", text).stdout.lines()[1] == "saia  M     0 corte, 0 plumas"
+  expect run("stock diary", text).stdout.lines()[2].words().list()
     == ["pluma", "un", "40", "40", "0", "0", "80", "80", "0"]
 }
 
 test "a forgotten removal counts only in the weeks that are followed" with scenarios {
-  command = "{each("rework", "stock", "cards", "compare", "stages")} diary"
+  command = "{each_command()} diary"
   forgotten = ten_skirts + wider_cut + "week 3\ndiscard saia M 1-10"
-  expect run_with_diary("{command} --week 2", forgotten)
-    == CommandResult { stdout: run_with_diary(command, ten_skirts + wider_cut).stdout }
-  expect run_with_diary("{command} --week 3", forgotten)
-    == CommandResult { exit_code: 1, stderr: "costumes: line 22: saia M 1 {undo_or_lose}\n" }
+  expect run("{command} --week 2", forgotten)
+    == CommandResult { stdout: run(command, ten_skirts + wider_cut).stdout }
+  expect run("{command} --week 3", forgotten) == refusal("line 22: saia M 1 {undo_or_lose}")
 }
 
 // Skirts and capes are under way in three sizes. A test's own lines begin at line 27.
@@ -463,20 +467,17 @@ const more_plumes_on_g = """
 
   """
 
-fn run_on_sizes(arguments: Str, more_lines: Str = "") -> CommandResult {
-  run_with_diary(arguments, three_sizes + more_lines)
-}
-
 test "a change to one size's figure sends back no other size" with scenarios {
-  expect run_on_sizes("rework diary", more_plumes_on_g + "week 2\napprove b") == CommandResult {
-    stdout: """
-      Started pieces: 12 to continue, 2 to rework, 0 to give up.
+  expect run("rework diary", three_sizes + more_plumes_on_g + "week 2\napprove b")
+    == CommandResult {
+      stdout: """
+        Started pieces: 12 to continue, 2 to rework, 0 to give up.
 
-      Part  Size  Numbers  Fate    What to do   To salvage
-      saia  G     1-2      rework  undo plumas  20 pluma
+        Part  Size  Numbers  Fate    What to do   To salvage
+        saia  G     1-2      rework  undo plumas  20 pluma
 
-      """,
-  }
+        """,
+    }
 }
 
 // It takes lines 27 to 30.
@@ -489,10 +490,10 @@ const fitting = """
   """
 
 test "a stray capital in a draft's for line is refused" with scenarios {
-  expect run_on_sizes("stock diary", fitting + "for gg: 12 pluma") == CommandResult {
-    exit_code: 1,
-    stderr: "costumes: line 31: gg differs from the earlier GG only in upper and lower case\n",
-  }
+  expect_refusal(
+    three_sizes + fitting + "for gg: 12 pluma",
+    "line 31: gg differs from the earlier GG only in upper and lower case",
+  )
 }
 
 test "a fitting's salvage and needs go by each piece's own amounts" with scenarios {
@@ -502,7 +503,7 @@ test "a fitting's salvage and needs go by each piece's own amounts" with scenari
     undo saia G 1 plumas damaged 3 pluma
     discard saia G 1
     """
-  expect run_on_sizes("stock diary", fitting + week) == CommandResult {
+  expect run("stock diary", three_sizes + fitting + week) == CommandResult {
     stdout: """
       Material  Unit  Received  Issued  Salvaged  On hand  Needed  Short  To salvage
       cetim     cm        1800    1650         0      150     770    620           0
@@ -515,8 +516,11 @@ test "a fitting's salvage and needs go by each piece's own amounts" with scenari
 
 test "an approval for a size that's only ordered below it is refused, even after --week"
     with scenarios {
-  expect run_on_sizes("stock diary --week 1", fitting + "week 2\napprove prova for GG\norder GG 1")
-    == CommandResult { exit_code: 1, stderr: "costumes: line 32: size GG hasn't been ordered\n" }
+  expect_refusal(
+    three_sizes + fitting + "week 2\napprove prova for GG\norder GG 1",
+    "line 32: size GG hasn't been ordered",
+    "--week 1",
+  )
 }
 
 const sash_for_cape = """
@@ -529,7 +533,7 @@ const sash_for_cape = """
 
 test "a size has stage counts for just its own parts" with scenarios {
   week = "week 2\napprove leve for G P\nwork faixa G 1-2 nó"
-  expect run_on_sizes("stages diary", sash_for_cape + week) == CommandResult {
+  expect run("stages diary", three_sizes + sash_for_cape + week) == CommandResult {
     stdout: """
       Part   Size  Pieces at each stage
       saia   P     1 corte, 1 plumas
@@ -545,7 +549,7 @@ test "a size has stage counts for just its own parts" with scenarios {
 
 test "both trackers follow approvals by size" with scenarios {
   week = "week 2\napprove prova for G\napprove leve for P\nwork faixa P 1-2 nó"
-  expect run_on_sizes("compare diary", fitting + sash_for_cape + week) == CommandResult {
+  expect run("compare diary", three_sizes + fitting + sash_for_cape + week) == CommandResult {
     stdout: """
       Week 1: approved a
                                     Old  New  Difference
@@ -571,17 +575,17 @@ test "both trackers follow approvals by size" with scenarios {
 
 test "a week's title gives the sizes as they were written" with scenarios {
   week = "week 2\napprove prova for M G P\napprove a"
-  expect run_on_sizes("compare diary", fitting + week).stdout
+  expect run("compare diary", three_sizes + fitting + week).stdout
     .lines()
     .has("Week 2: approved prova for M G P, a")
 }
 
 test "--for answers as if that approval had just been written" with scenarios {
-  command = "{each("rework", "stock", "cards")} diary"
+  command = "{each_what_if_command()} diary"
   sizes = each("G", "G,P")
-  written = run_on_sizes(command, fitting + "approve prova for {sizes.replace(",", " ")}")
-  expect written.exit_code == 0 and written != run_on_sizes(command, fitting + "approve prova")
-  expect run_on_sizes("{command} --if-approved prova --for {sizes}", fitting) == written
+  written = run(command, three_sizes + fitting + "approve prova for {sizes.replace(",", " ")}")
+  expect written.exit_code == 0 and written != run(command, three_sizes + fitting + "approve prova")
+  expect run("{command} --if-approved prova --for {sizes}", three_sizes + fitting) == written
 }
 
 test "--for exits with 1 for a size that's repeated, or isn't ordered in the weeks followed"
@@ -591,10 +595,10 @@ test "--for exits with 1 for a size that's repeated, or isn't ordered in the wee
     ("g", "size g hasn't been ordered"),
     ("G,GG --week 1", "size GG hasn't been ordered"),
   )
-  expect run_on_sizes(
+  expect run(
     "rework diary --if-approved prova --for {sizes}",
-    fitting + "week 2\norder GG 1",
-  ) == CommandResult { exit_code: 1, stderr: "costumes: {message}\n" }
+    three_sizes + fitting + "week 2\norder GG 1",
+  ) == refusal(message)
 }
 
 test "--for exits with 2 for an empty name, or without --if-approved" with scenarios {
@@ -605,19 +609,19 @@ test "--for exits with 2 for an empty name, or without --if-approved" with scena
     ),
     ("--for G", "--for needs --if-approved"),
   )
-  expect run_on_sizes("stock diary {options}", fitting)
+  expect run("stock diary {options}", three_sizes + fitting)
     == CommandResult { exit_code: 2, stderr: "costumes: {message} (see --help)\n" }
 }
 
 test "--for finds a size however its accents were typed" with scenarios {
-  expect run_on_sizes(
+  expect run(
     "rework diary --if-approved prova --for u\u{301}nico",
-    fitting + "order único 1",
+    three_sizes + fitting + "order único 1",
   ) == CommandResult { stdout: "Started pieces: 14 to continue, 0 to rework, 0 to give up.\n" }
 }
 
 test "cards shows what a draft would put in force for some sizes" with scenarios {
-  expect run_on_sizes("cards diary --if-approved prova --for G,P", fitting) == CommandResult {
+  expect run("cards diary --if-approved prova --for G,P", three_sizes + fitting) == CommandResult {
     stdout: """
       Part  Size  Design  Finished  One piece takes
       saia  P     prova   0 of 2    190 cetim, 10 pluma
@@ -641,7 +645,7 @@ test "cards goes by the latest approval for each part and size" with scenarios {
     order GG 1
     work faixa P 1-2 nó
     """
-  expect run_on_sizes("cards diary", fitting + sash_for_cape + more_plumes_on_g + week)
+  expect run("cards diary", three_sizes + fitting + sash_for_cape + more_plumes_on_g + week)
     == CommandResult {
       stdout: """
         Part   Size  Design  Finished  One piece takes
@@ -661,16 +665,18 @@ test "cards goes by the latest approval for each part and size" with scenarios {
 test "cards prints just its header until there's an order and an approval" with scenarios {
   (first, second) = each(("order M 1", "approve a"), ("approve a", "order M 1"))
   text = "design a\npart hat\nstep sew\nweek 1\n{first}\nweek 2\n{second}"
-  expect run_with_diary("cards diary --week 1", text)
+  expect run("cards diary --week 1", text)
     == CommandResult { stdout: "Part  Size  Design  Finished  One piece takes\n" }
 }
 
 test "cards adds up the steps, in the order that the materials were declared" with scenarios {
   cape = "design caped\npart cape\nstep trim: 1 gold, 2 white\nstep line: 3 gold, 4 satin\n"
-  expect run_on("cards diary --if-approved caped", cape).stdout.lines()[2]
+  expect run("cards diary --if-approved caped", three_weeks + cape).stdout.lines()[2]
     == "cape   M     caped   0 of 10   4 satin, 2 white, 4 gold"
-  expect run_on("cards diary --if-approved caped", cape + "step hem: {Int.max_value()} gold")
-    == CommandResult { exit_code: 1, stderr: "costumes: a total is too large to count\n" }
+  expect run(
+    "cards diary --if-approved caped",
+    three_weeks + cape + "step hem: {Int.max_value()} gold",
+  ) == refusal("a total is too large to count")
 }
 
 // Five outfits in M and two in G are under way. A test's own lines begin at line 22, in week 2.
@@ -699,12 +705,8 @@ const seven_dancers = """
 
   """
 
-fn run_on_dancers(arguments: Str, more_lines: Str = "") -> CommandResult {
-  run_with_diary(arguments, seven_dancers + more_lines)
-}
-
 test "a cancellation lowers the needs, and what its pieces took stays issued" with scenarios {
-  expect run_on_dancers("stock diary", "cancel M 2") == CommandResult {
+  expect run("stock diary", seven_dancers + "cancel M 2") == CommandResult {
     stdout: """
       Material  Unit  Received  Issued  Salvaged  On hand  Needed  Short  To salvage
       cetim     cm        1000     980         0       20     330    310           0
@@ -715,7 +717,7 @@ test "a cancellation lowers the needs, and what its pieces took stays issued" wi
 }
 
 test "both trackers follow a cancellation, from its own week on" with scenarios {
-  expect run_on_dancers("compare diary", "cancel M 2") == CommandResult {
+  expect run("compare diary", seven_dancers + "cancel M 2") == CommandResult {
     stdout: """
       Week 1: approved a
                                     Old  New  Difference
@@ -740,7 +742,7 @@ test "both trackers follow a cancellation, from its own week on" with scenarios 
 test "a size that's all cancelled keeps its place, and can be approved for" with scenarios {
   week = "cancel M 2\norder M 1\nreceive 50 cetim\nwork capa M 4 corte barra\ncancel G 2\n"
   (options, approval) = each(("--if-approved a --for G", ""), ("", "approve a for G"))
-  expect run_on_dancers("cards diary {options}", week + approval) == CommandResult {
+  expect run("cards diary {options}", seven_dancers + week + approval) == CommandResult {
     stdout: """
       Part  Size  Design  Finished  One piece takes
       saia  M     a       3 of 4    150 cetim, 8 pluma
@@ -754,7 +756,7 @@ test "a size that's all cancelled keeps its place, and can be approved for" with
 
 test "a later order gives cancelled numbers out again, unstarted" with scenarios {
   week = "cancel M 2\norder M 1\nreceive 150 cetim\nwork saia M 4 corte"
-  expect run_on_dancers("stages diary", week) == CommandResult {
+  expect run("stages diary", seven_dancers + week) == CommandResult {
     stdout: """
       Part  Size  Pieces at each stage
       saia  M     1 corte, 3 plumas
@@ -768,7 +770,7 @@ test "a later order gives cancelled numbers out again, unstarted" with scenarios
 
 test "a cancelled piece with nothing to salvage leaves the rework list" with scenarios {
   week = "design b\npart capa\npermanent step corte: 60 cetim\nstep barra\napprove b\ncancel M 1"
-  expect run_on_dancers("rework diary", week) == CommandResult {
+  expect run("rework diary", seven_dancers + week) == CommandResult {
     stdout: """
       Started pieces: 5 to continue, 0 to rework, 3 to give up.
 
@@ -782,29 +784,29 @@ test "a cancelled piece with nothing to salvage leaves the rework list" with sce
 
 test "cancelling too many, or work on a cancelled number, is refused in the weeks followed"
     with scenarios {
-  command = "{each("rework", "stock", "cards", "compare", "stages")} diary"
+  command = "{each_command()} diary"
   (week, message) = each(
     ("cancel M 2\nreceive 50 cetim\nwork capa M 4 corte", "line 24: capa M 4 hasn't been ordered"),
     ("cancel M 2\ncancel M 4", "line 23: this cancels more than the 3 on order in size M"),
     ("cancel P 1\norder P 1", "line 22: this cancels more than the 0 on order in size P"),
     ("cancel m 1", "line 22: this cancels more than the 0 on order in size m"),
   )
-  expect run_on_dancers(command, week)
-    == CommandResult { exit_code: 1, stderr: "costumes: {message}\n" }
-  expect run_on_dancers("{command} --week 1", week)
-    == CommandResult { stdout: run_on_dancers("{command} --week 1").stdout }
+  expect run(command, seven_dancers + week) == refusal(message)
+  expect run("{command} --week 1", seven_dancers + week)
+    == CommandResult { stdout: run("{command} --week 1", seven_dancers).stdout }
 }
 
 test "a malformed cancel line is refused, even after --week" with scenarios {
-  expect run_on_dancers("cards diary --week 1", "cancel M 0") == CommandResult {
-    exit_code: 1,
-    stderr: "costumes: line 22: \"0\" isn't a whole number from 1 to {Int.max_value()}\n",
-  }
+  expect_refusal(
+    seven_dancers + "cancel M 0",
+    "line 22: \"0\" isn't a whole number from 1 to {Int.max_value()}",
+    "--week 1",
+  )
 }
 
 test "a cancellation can't throw away trimmings that are listed to be salvaged" with scenarios {
   expect_refusal(
-    wider_cut + "cancel M 7",
+    ten_skirts + wider_cut + "cancel M 7",
     "line 21: saia M 4 has trimmings to salvage: undo plumas next, or discard it as lost, "
       + "before its number is cancelled",
   )
@@ -812,7 +814,7 @@ test "a cancellation can't throw away trimmings that are listed to be salvaged" 
 
 test "a cancellation is accepted once its pieces' trimmings are off, or lost" with scenarios {
   week = "undo saia M 4 plumas\ndiscard saia M 5 lost\ncancel M 7"
-  expect run_with_diary("stock diary", ten_skirts + wider_cut + week) == CommandResult {
+  expect run("stock diary", ten_skirts + wider_cut + week) == CommandResult {
     stdout: """
       Material  Unit  Received  Issued  Salvaged  On hand  Needed  Short  To salvage
       cetim     cm        2000    1500         0      500     630    130           0
@@ -850,29 +852,23 @@ const under_way = """
 
   """
 
-fn run_on_wing(arguments: Str, more_lines: Str) -> CommandResult {
-  run_with_diary(arguments, skirt_and_headdress + more_lines)
-}
-
 test "a # before a step's colon is refused, even in a draft or after --week" with scenarios {
-  command = "{each("rework", "stock", "cards", "compare", "stages")} diary"
   (options, after) = each(("", "approve azul"), ("", ""), ("--week 1", ""))
   dyed = "week 2\ndesign azul\npart capa\npermanent step tingir cor # 12: 5 tinta\n"
-  expect run_on_wing("{command} {options}", under_way + dyed + after) == CommandResult {
-    exit_code: 1,
-    stderr: "costumes: line 22: a step can't have a # unless its colon comes first, "
-      + "but a comment can go on its own line\n",
-  }
+  expect_refusal(
+    skirt_and_headdress + under_way + dyed + after,
+    "line 22: {no_colon_first}",
+    options,
+  )
 }
 
 test "a # can't turn an approval for one size into one for all, even after --week" with scenarios {
-  command = "{each("rework", "stock", "cards", "compare", "stages")} diary {each("", "--week 1")}"
   revision = "design brilho\npart cocar\nstep plumas: 6 pluma\nweek 2\napprove brilho #2 for G"
-  expect run_on_wing(command, under_way + revision) == CommandResult {
-    exit_code: 1,
-    stderr: "costumes: line 23: a name can't have a # in it, and a comment needs a space "
-      + "on each side of its #\n",
-  }
+  expect_refusal(
+    skirt_and_headdress + under_way + revision,
+    "line 23: a name can't have a # in it, and a comment needs a space on each side of its #",
+    each("", "--week 1"),
+  )
 }
 
 test "a line can be all comment, or end in one whose # stands alone" with scenarios {
@@ -885,7 +881,7 @@ test "a line can be all comment, or end in one whose # stands alone" with scenar
     approve brilho for G #
     order G 1 # 1 more dancer
     """
-  expect run_on_wing("cards diary", under_way + revision) == CommandResult {
+  expect run("cards diary", skirt_and_headdress + under_way + revision) == CommandResult {
     stdout: """
       Part   Size  Design  Finished  One piece takes
       saia   M     a       2 of 5    150 cetim, 8 pluma
@@ -898,7 +894,7 @@ test "a line can be all comment, or end in one whose # stands alone" with scenar
 }
 
 // The skirt is approved for every size so far, and the headdress for any. Line 21 is in week 2.
-const skirt_by_size = """
+const skirt_by_size = skirt_and_headdress + """
   approve a for M G
   design b
   part cocar
@@ -908,38 +904,34 @@ const skirt_by_size = """
 
   """
 
-fn lacks_skirt(line: Int, size: Str) -> CommandResult {
-  CommandResult {
-    exit_code: 1,
-    stderr: "costumes: line {line}: size {size} has no saia, which every earlier size has: "
-      + "approve or drop it for {size} in week 2\n",
-  }
+fn lacks_skirt(line: Int, size: Str) -> Text {
+  "line {line}: size {size} has no saia, which every earlier size has: "
+    + "approve or drop it for {size} in week 2"
 }
 
 test "a late size can't go without a skirt, even if it's approved the next week" with scenarios {
-  command = "{each("rework", "stock", "cards", "compare", "stages")} diary"
   weeks = "order GG 3\nwork cocar GG 1-3 plumas\nweek 3\napprove a for GG"
-  expect run_on_wing(command, skirt_by_size + weeks) == lacks_skirt(21, "GG")
+  expect_refusal(skirt_by_size + weeks, lacks_skirt(21, "GG"))
 }
 
 test "each of a week's new sizes needs the skirt" with scenarios {
-  expect run_on_wing("stock diary", skirt_by_size + "order GG 3\norder XG 1\napprove a for GG")
-    == lacks_skirt(22, "XG")
+  expect_refusal(skirt_by_size + "order GG 3\norder XG 1\napprove a for GG", lacks_skirt(22, "XG"))
 }
 
 test "a late size is checked just in the weeks followed, and before --if-approved" with scenarios {
   late = skirt_by_size + "order GG 3"
-  command = "{each("rework", "stock", "cards")} diary"
-  expect run_on_wing("{command} --if-approved a {each("", "--for GG")}", late)
-    == lacks_skirt(21, "GG")
-  expect run_on_wing("{command} --week 1", late)
-    == CommandResult { stdout: run_on_wing(command, skirt_by_size).stdout }
+  command = "{each_what_if_command()} diary"
+  expect run("{command} --if-approved a {each("", "--for GG")}", late)
+    == refusal(lacks_skirt(21, "GG"))
+  expect run("{command} --week 1", late)
+    == CommandResult { stdout: run(command, skirt_by_size).stdout }
 }
 
 test "any other refusal in a late size's week comes first" with scenarios {
-  command = "{each("rework", "stock", "cards", "compare", "stages")} diary"
-  expect run_on_wing(command, skirt_by_size + "order GG 3\nwork cocar GG 4 plumas")
-    == CommandResult { exit_code: 1, stderr: "costumes: line 22: cocar GG 4 hasn't been ordered\n" }
+  expect_refusal(
+    skirt_by_size + "order GG 3\nwork cocar GG 4 plumas",
+    "line 22: cocar GG 4 hasn't been ordered",
+  )
 }
 
 test "a late size can be given its own skirt, or have it dropped" with scenarios {
@@ -954,7 +946,7 @@ test "a late size can be given its own skirt, or have it dropped" with scenarios
     drop saia
     approve sem-saia for mirim
     """
-  expect run_on_wing("cards diary", skirt_by_size + week) == CommandResult {
+  expect run("cards diary", skirt_by_size + week) == CommandResult {
     stdout: """
       Part   Size   Design   Finished  One piece takes
       saia   M      a        0 of 5    150 cetim, 8 pluma
@@ -972,7 +964,7 @@ test "a late size can be given its own skirt, or have it dropped" with scenarios
 test "a late size needn't have a part that only some earlier sizes have" with scenarios {
   weeks =
     "approve a\ndesign b\npart capa\nstep corte: 50 cetim\napprove b for G\nweek 2\norder GG 3"
-  expect run_on_wing("stock diary", weeks) == CommandResult {
+  expect run("stock diary", skirt_and_headdress + weeks) == CommandResult {
     stdout: """
       Material  Unit  Received  Issued  Salvaged  On hand  Needed  Short  To salvage
       cetim     cm        2000       0         0     2000    1600      0           0
@@ -996,7 +988,7 @@ test "the old tracker forgets finished skirts while their last step has another 
     week 3
     approve a
     """
-  expect run_on_wing("compare diary", under_way + weeks) == CommandResult {
+  expect run("compare diary", skirt_and_headdress + under_way + weeks) == CommandResult {
     stdout: """
       Week 1: approved a
                                     Old  New  Difference
