@@ -1,7 +1,7 @@
 // What `cancel` does to the reports, and when it's refused.
 import server/scenarios { CommandResult }
 import /src/main { each_command, expect_refusal, refusal, run }
-import ./diaries { seven_dancers, ten_skirts, wider_cut }
+import ./diaries { new_embroidery, seven_dancers, ten_skirts, varnished, wider_cut }
 
 test "a cancellation lowers the needs, and what its pieces took stays issued" with scenarios {
   expect run("stock diary", seven_dancers + "cancel M 2") == CommandResult {
@@ -106,6 +106,15 @@ test "a cancellation can't throw away trimmings that are listed to be salvaged" 
   expect_refusal(
     ten_skirts + wider_cut + "cancel M 7",
     "line 21: saia M 4 has trimmings to salvage: undo plumas next, or discard it as lost, "
+      + "before its number is cancelled",
+  )
+}
+
+test "a cancellation is refused if only some of its pieces have been undone" with scenarios {
+  week = "week 2\napprove b\nundo saia M 5 bordado\ncancel M 3"
+  expect_refusal(
+    varnished + new_embroidery + week,
+    "line 33: saia M 4 has trimmings to salvage: undo bordado next, or discard it as lost, "
       + "before its number is cancelled",
   )
 }

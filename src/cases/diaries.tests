@@ -186,3 +186,43 @@ pub const under_way = """
   work cocar M 1-5 plumas
 
   """
+
+// Six skirts are under way, and three have a varnish that seals their embroidery. The design is
+// approved for M alone. A test's own lines begin at line 23, in week 1.
+pub const varnished = """
+  material cetim cm
+  trimming pedra un
+  trimming pluma un
+  design a
+  part saia
+  permanent step corte: 150 cetim
+  step bordado ondas: 20 pedra
+  permanent step verniz
+  step plumas: 8 pluma
+  step barra
+  part cocar
+  step plumas: 4 pluma
+  week 1
+  order M 6
+  receive 900 cetim, 100 pedra, 40 pluma
+  approve a for M
+  work saia M 1-6 corte
+  work saia M 1-5 bordado
+  work saia M 1-3 verniz
+  work saia M 1-2 plumas
+  work saia M 1 barra
+  work cocar M 1-4 plumas
+
+  """
+
+// A draft for `varnished`, which changes the embroidery and takes lines 23 to 29.
+pub const new_embroidery = """
+  design b
+  part saia
+  permanent step corte: 150 cetim
+  step bordado penas: 25 pedra
+  permanent step verniz
+  step plumas: 8 pluma
+  step barra
+
+  """

@@ -1,7 +1,7 @@
 // A size that's first ordered in a later week than others has to be given their parts.
 import server/scenarios { CommandResult }
 import /src/main { each_what_if_command, expect_refusal, refusal, run }
-import ./diaries { skirt_and_headdress }
+import ./diaries { skirt_and_headdress, varnished }
 
 // The skirt is approved for every size so far, and the headdress for any. Line 21 is in week 2.
 const skirt_by_size = skirt_and_headdress + """
@@ -64,6 +64,44 @@ test "a late size needn't have a part that only some earlier sizes have" with sc
       cetim     cm        2000       0         0     2000    1600      0           0
       tinta     g          100       0         0      100       0      0           0
       pluma     un          60       0         0       60     120     60           0
+
+      """,
+  }
+}
+
+test "a later wing has to drop the first wing's parts" with scenarios {
+  wing = """
+    design baianas
+    part turbante
+    step nó: 60 cetim
+    week 2
+    order baiana 2
+    approve baianas for baiana
+    """
+  expect_refusal(varnished + wing, lacks_skirt(27, "baiana"))
+}
+
+test "a plain drop covers a late size, even if the earlier ones have the part again"
+    with scenarios {
+  weeks = """
+    design leve
+    drop cocar
+    design c
+    part saia
+    permanent step corte: 180 cetim
+    week 2
+    approve leve
+    approve a for M
+    week 3
+    order G 2
+    approve c for G
+    """
+  expect run("cards diary", varnished + weeks) == CommandResult {
+    stdout: """
+      Part   Size  Design  Finished  One piece takes
+      saia   M     a       1 of 6    150 cetim, 20 pedra, 8 pluma
+      saia   G     c       0 of 2    180 cetim
+      cocar  M     a       4 of 6    4 pluma
 
       """,
   }

@@ -1,7 +1,7 @@
 // Which pieces a revision sends back, and what the rework list says of them.
-import server/scenarios
+import server/scenarios { CommandResult }
 import /src/main { run }
-import ./diaries { three_weeks }
+import ./diaries { new_embroidery, three_weeks, varnished }
 
 test "the rework list leaves out the pieces that haven't reached the change" with scenarios {
   expect run("rework diary --week 1", three_weeks).stdout
@@ -33,4 +33,19 @@ test "a revision that only makes a step permanent sends back the pieces that hav
     skirt  M     1        rework  undo hem
 
     """
+}
+
+test "a change under a permanent step gives up just the pieces that have that step" with scenarios {
+  expect run("rework diary", varnished + new_embroidery + "week 2\napprove b") == CommandResult {
+    stdout: """
+      Started pieces: 5 to continue, 2 to rework, 3 to give up.
+
+      Part  Size  Numbers  Fate     What to do                        To salvage
+      saia  M     1        give up  undo barra, undo plumas, discard  8 pluma
+      saia  M     2        give up  undo plumas, discard              8 pluma
+      saia  M     3        give up  discard
+      saia  M     4-5      rework   undo bordado                      40 pedra
+
+      """,
+  }
 }

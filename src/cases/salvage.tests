@@ -1,7 +1,7 @@
 // When trimmings return to stock, and when a piece may be discarded with them.
 import server/scenarios { CommandResult }
 import /src/main { each_command, expect_refusal, refusal, run }
-import ./diaries { ten_skirts, three_weeks, wider_cut }
+import ./diaries { new_embroidery, ten_skirts, three_weeks, varnished, wider_cut }
 
 test "an approval leaves the trimmings out of stock" with scenarios {
   expect run("stock diary --week 2", three_weeks) == CommandResult {
@@ -25,6 +25,14 @@ test "a recorded removal returns the sound trimmings to stock" with scenarios {
 
       """,
   }
+}
+
+test "work can take what's been salvaged, but not what was damaged" with scenarios {
+  week = "week 2\napprove b\nundo saia M 5 bordado damaged 2 pedra\nwork saia M 5 bordado"
+  expect_refusal(
+    varnished + new_embroidery + week,
+    "line 33: this takes 25 pedra, but the store has 18",
+  )
 }
 
 test "a discard, lost or not, returns nothing to stock" with scenarios {

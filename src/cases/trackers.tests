@@ -2,7 +2,7 @@
 import server/scenarios { CommandResult }
 import /src/main { run }
 import ./diaries {
-  fitting, sash_for_cape, skirt_and_headdress, three_sizes, three_weeks, under_way,
+  fitting, sash_for_cape, skirt_and_headdress, three_sizes, three_weeks, under_way, varnished,
 }
 
 test "the trackers agree until the design changes" with scenarios {
@@ -108,4 +108,26 @@ test "the old tracker's stage counts are shown" with scenarios {
 test "a dropped part has no stage counts" with scenarios {
   expect run("stages diary", three_weeks + "design bare\ndrop skirt\napprove bare")
     == CommandResult { stdout: "Part  Size  Pieces at each stage\n" }
+}
+
+test "the stage counts lose a piece whose only step has been renamed" with scenarios {
+  renamed = """
+    design c
+    part saia
+    permanent step molde: 150 cetim
+    step bordado ondas: 20 pedra
+    permanent step verniz
+    step plumas: 8 pluma
+    step barra
+    week 2
+    approve c
+    """
+  expect run("stages diary", varnished + renamed) == CommandResult {
+    stdout: """
+      Part   Size  Pieces at each stage
+      saia   M     0 molde, 2 bordado, 1 verniz, 1 plumas, 1 barra
+      cocar  M     4 plumas
+
+      """,
+  }
 }

@@ -1,7 +1,7 @@
 // Trying a draft with --if-approved and --for.
 import server/scenarios { CommandResult }
 import /src/main { each_what_if_command, refusal, run }
-import ./diaries { fitting, three_sizes, three_weeks }
+import ./diaries { fitting, new_embroidery, three_sizes, three_weeks, varnished }
 
 test "a draft can be tried before it's approved" with scenarios {
   expect run("rework diary --if-approved short", three_weeks).stdout == """
@@ -16,6 +16,18 @@ test "a draft can be tried before it's approved" with scenarios {
     == ["satin", "cm", "900", "800", "0", "100", "800", "700", "0"]
   expect run("rework diary --if-approved long", three_weeks)
     == refusal("the diary has no design named long")
+}
+
+test "a draft's stock has nothing to salvage from under a permanent step" with scenarios {
+  expect run("stock diary --if-approved b", varnished + new_embroidery) == CommandResult {
+    stdout: """
+      Material  Unit  Received  Issued  Salvaged  On hand  Needed  Short  To salvage
+      cetim     cm         900     900         0        0     450    450           0
+      pedra     un         100     100         0        0     150    150          40
+      pluma     un          40      32         0        8      56     48          16
+
+      """,
+  }
 }
 
 test "a design can be tried by its name, typed as in the diary or as it looks" with scenarios {
@@ -64,4 +76,9 @@ test "--for exits with 2 for an empty name, or without --if-approved" with scena
   )
   expect run("stock diary {options}", three_sizes + fitting)
     == CommandResult { exit_code: 2, stderr: "costumes: {message} (see --help)\n" }
+}
+
+test "--for needs --if-approved, even for a size that's ordered" with scenarios {
+  expect run("{each_what_if_command()} diary --for M", varnished)
+    == CommandResult { exit_code: 2, stderr: "costumes: --for needs --if-approved (see --help)\n" }
 }
