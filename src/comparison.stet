@@ -64,7 +64,7 @@ fn Both.sent_back(self) -> List<Row> {
   }
 
   var rows = List<Row>()
-  for part, _ in @season.floor.cards {
+  for part, _ in @season.floor.parts {
     for size, _ in @season.floor.orders {
       rows.push(Row {
         label: "{part} {size}",

@@ -18,7 +18,7 @@ pub fn complete_outfits(floor: Workshop) -> Map<Text, Int> {
   finished = finished_pieces(floor)
   var complete = Map<Text, Int>()
   for size, _ in floor.orders {
-    parts = floor.cards.keys().filter(part => not floor.card(part, size).is_empty())
+    parts = floor.parts.keys().filter(part => not floor.approved_steps(part, size).is_empty())
     complete[size] = parts.map(part => finished.get((part, size)) else 0).min() else 0
   }
 
@@ -27,15 +27,16 @@ pub fn complete_outfits(floor: Workshop) -> Map<Text, Int> {
 
 spec fn is_complete(floor: Workshop, size: Text, outfits: Int) -> Bool {
   // Each outfit has a piece of its own for every part.
-  (every part, _ in floor.cards {
-    floor.card(part, size).is_empty() or outfits <= matching_pieces(floor, part, size)
+  (every part, _ in floor.parts {
+    floor.approved_steps(part, size).is_empty() or outfits <= matching_pieces(floor, part, size)
   })
     // No outfit is missed, and there are none without a design.
-    and if floor.cards.all((part, _) => floor.card(part, size).is_empty()) {
+    and if floor.parts.all((part, _) => floor.approved_steps(part, size).is_empty()) {
       outfits == 0
     } else {
-      any part, _ in floor.cards {
-        not floor.card(part, size).is_empty() and outfits == matching_pieces(floor, part, size)
+      any part, _ in floor.parts {
+        not floor.approved_steps(part, size).is_empty()
+          and outfits == matching_pieces(floor, part, size)
       }
     }
 }
@@ -55,12 +56,12 @@ pub fn finished_pieces(floor: Workshop) -> Tallies {
           not _rest.has(piece.key)
             and piece.key.part == part
             and piece.key.size == size
-            and piece.value == floor.card(part, size)
+            and piece.value == floor.approved_steps(part, size)
         })
       }
     }
 
-    if done == floor.card(ticket.part, ticket.size) {
+    if done == floor.approved_steps(ticket.part, ticket.size) {
       finished.increment((ticket.part, ticket.size))
     }
   }
@@ -70,7 +71,9 @@ pub fn finished_pieces(floor: Workshop) -> Tallies {
 
 spec fn matching_pieces(floor: Workshop, part: Str, size: Str) -> Int {
   floor.pieces.entry_list().count(piece => {
-    piece.key.part == part and piece.key.size == size and piece.value == floor.card(part, size)
+    piece.key.part == part
+      and piece.key.size == size
+      and piece.value == floor.approved_steps(part, size)
   })
 }
 
@@ -83,9 +86,9 @@ pub fn Job.trimmings(self) -> List<Amount> {
 
 // Consecutive pieces that need the same work share a job.
 pub fn rework_list(floor: Workshop) -> List<Job> {
-  // Each piece that doesn't match the approved card is listed once, and no other piece is.
+  // Each piece that doesn't match the approved design is listed once, and no other piece is.
   claim every ticket: Ticket {
-    times_listed(result, ticket) == Int(not matches_card(floor, ticket))
+    times_listed(result, ticket) == Int(not matches_design(floor, ticket))
   }
 
   claim every job in result { follows_verdicts(job, floor) }
@@ -96,10 +99,10 @@ pub fn rework_list(floor: Workshop) -> List<Job> {
 
   prove tickets.all_distinct(ticket => ticket)
   prove every ticket: Ticket { tickets.count_of(ticket) <= 1 }
-  prove every ticket in tickets { not matches_card(floor, ticket) }
-  prove every ticket: Ticket { tickets.has(ticket) or matches_card(floor, ticket) }
+  prove every ticket in tickets { not matches_design(floor, ticket) }
+  prove every ticket: Ticket { tickets.has(ticket) or matches_design(floor, ticket) }
   prove every ticket: Ticket {
-    tickets.count_of(ticket) == Int(not matches_card(floor, ticket))
+    tickets.count_of(ticket) == Int(not matches_design(floor, ticket))
   }
 
   var jobs = List<Job>()
@@ -127,9 +130,9 @@ spec fn times_listed(jobs: [Job], ticket: Ticket) -> Int {
   jobs.count(job => job.batch.has(ticket))
 }
 
-// All of the piece's steps are the approved card's first ones.
-spec fn matches_card(floor: Workshop, ticket: Ticket) -> Bool {
-  agree(floor.done(ticket), floor.card(ticket.part, ticket.size), floor.done(ticket).size)
+// All of the piece's steps are the first approved ones.
+spec fn matches_design(floor: Workshop, ticket: Ticket) -> Bool {
+  agree(floor.done(ticket), floor.approved_steps(ticket.part, ticket.size), floor.done(ticket).size)
 }
 
 // For each of its pieces, the job has the verdict's fate, and the steps that the verdict doesn't
@@ -157,7 +160,7 @@ pub proof fn revision_spares(
     card.part != ticket.part
       or agree(
         card.steps_for(ticket.size),
-        was.card(ticket.part, ticket.size),
+        was.approved_steps(ticket.part, ticket.size),
         was.done(ticket).size,
       )
   }
@@ -176,7 +179,10 @@ pub proof fn other_sizes_are_spared(
   require is_approval(was, now, approved, :only(named))
   require not named.has(size)
 
-  claim every part: Text { now.card(part, size) == was.card(part, size) }
+  claim every part: Text {
+    now.approved_steps(part, size) == was.approved_steps(part, size)
+  }
+
   claim every ticket: Ticket {
     if ticket.size == size {
       now.verdict(ticket) == was.verdict(ticket)
@@ -192,13 +198,21 @@ pub proof fn other_sizes_are_spared(
 
   claim complete_outfits(now).get(size) == complete_outfits(was).get(size)
 
-  prove every part: Text { now.card(part, size) == was.card(part, size) }
+  prove every part: Text {
+    now.approved_steps(part, size) == was.approved_steps(part, size)
+  }
+
   prove every part: Text {
     matching_pieces(now, part, size) == matching_pieces(was, part, size)
   }
 
-  prove every part, _ in now.cards { now.card(part, size).is_empty() or was.cards.has(part) }
-  prove every part, _ in was.cards { was.card(part, size).is_empty() or now.cards.has(part) }
+  prove every part, _ in now.parts {
+    now.approved_steps(part, size).is_empty() or was.parts.has(part)
+  }
+
+  prove every part, _ in was.parts {
+    was.approved_steps(part, size).is_empty() or now.parts.has(part)
+  }
 }
 
 // A revision that leaves a size's steps and amounts as they were adds none of its pieces to the
@@ -212,7 +226,8 @@ pub proof fn same_steps_are_spared(
 ) {
   require is_approval(was, now, approved, sizes)
   require every card in approved.cards {
-    card.part != ticket.part or card.steps_for(ticket.size) == was.card(ticket.part, ticket.size)
+    card.part != ticket.part
+      or card.steps_for(ticket.size) == was.approved_steps(ticket.part, ticket.size)
   }
 
   claim times_listed(rework_list(now), ticket) == times_listed(rework_list(was), ticket)
@@ -238,7 +253,7 @@ pub fn still_to_salvage(floor: Workshop) -> Totals {
 pub fn still_needed(floor: Workshop) -> Totals {
   kept = kept_steps(floor)
   var needed = List<Amount>()
-  for part, _ in floor.cards {
+  for part, _ in floor.parts {
     for size, _ in floor.orders {
       for (step, pieces) in steps_left(floor, kept, part, size) {
         needed.append(materials.times(step.amounts, pieces))
@@ -249,24 +264,24 @@ pub fn still_needed(floor: Workshop) -> Totals {
   materials.total(needed)
 }
 
-// Each step of the card, and how many of the ordered pieces still need it.
+// Each approved step, and how many of the ordered pieces still need it.
 fn steps_left(floor: Workshop, kept: KeptSteps, part: Str, size: Str) -> List<(Step, Int)> {
   require floor.orders.has(size)
   proved require counts_kept_steps(kept, floor)
 
-  claim result.size == floor.card(part, size).size
+  claim result.size == floor.approved_steps(part, size).size
   claim every at, left in result {
-    left.0 == floor.card(part, size)[at]
+    left.0 == floor.approved_steps(part, size)[at]
       and left.1
         == floor.orders[size]
           - floor.pieces.entry_list().count(piece => keeps_step(floor, piece.key, part, size, at))
   }
 
-  (card, ordered) = (floor.card(part, size), floor.orders[size])
-  List.filled_by(card.size, at => (card[at], ordered - (kept.get((part, size, at)) else 0)))
+  (steps, ordered) = (floor.approved_steps(part, size), floor.orders[size])
+  List.filled_by(steps.size, at => (steps[at], ordered - (kept.get((part, size, at)) else 0)))
 }
 
-// For a part, a size and a place on their card, how many pieces can keep that step.
+// For a part, a size and a place among their approved steps, how many pieces can keep that step.
 type KeptSteps = Map<(Text, Text, Int), Int>
 
 fn kept_steps(floor: Workshop) -> KeptSteps {
@@ -310,7 +325,7 @@ spec fn counts_kept_steps(kept: KeptSteps, floor: Workshop) -> Bool {
   }
 }
 
-// The piece is of this part and size, has the card's step at this place, and can keep it.
+// The piece is of this part and size, has the approved step at this place, and can keep it.
 spec fn keeps_step(floor: Workshop, ticket: Ticket, part: Str, size: Str, at: Int) -> Bool {
   verdict = floor.verdict(ticket)
   ticket.part == part and ticket.size == size and verdict.fate is not :give_up and at < verdict.kept

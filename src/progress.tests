@@ -81,15 +81,16 @@ test "for each size, the latest approval that covers it counts" {
   var floor = halfway()
   floor.order("G", 2)
   floor.approve(with_own_g([sew], [short_cut]), :only(["G"]))
-  expect floor.card("skirt", "G") == [short_cut]
-  expect floor.card("skirt", each("M", "GG")) == [cut, sew, white_plumes]
+  expect floor.approved_steps("skirt", "G") == [short_cut]
+  expect floor.approved_steps("skirt", each("M", "GG")) == [cut, sew, white_plumes]
 
   floor.approve(design_of("hat", [sew]))
   floor.approve(with_own_g([zigzag], [sew]), :only(["M"]))
-  expect floor.card("skirt", "G") == [short_cut] and floor.card("skirt", "M") == [zigzag]
+  expect floor.approved_steps("skirt", "G") == [short_cut]
+    and floor.approved_steps("skirt", "M") == [zigzag]
 
   floor.approve(design_of("skirt", [cut]))
-  expect floor.card("skirt", each("M", "G", "GG")) == [cut]
+  expect floor.approved_steps("skirt", each("M", "G", "GG")) == [cut]
 }
 
 test "a part that's new for one size is no part of another's outfit" {
@@ -99,7 +100,7 @@ test "a part that's new for one size is no part of another's outfit" {
   expect complete_outfits(floor)["M"] == 4 and still_needed(floor)["gold"] == 12
   expect floor.work(Batch { ..g_skirts(1, 1), part: "hat" }, "plumes") succeeds
   expect floor.work(Batch { ..skirts(1, 1), part: "hat" }, "plumes") fails workshop.Refusal {
-    reason: :no_card,
+    reason: :not_in_design,
     ..,
   }
 }

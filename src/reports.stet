@@ -55,11 +55,11 @@ fn job_row(job: Job) -> List<Text> {
 pub fn cards(catalog: [Material], floor: Workshop) -> Text {
   var rows: List<List<Text>> = [["Part", "Size", "Design", "Finished", "One piece takes"]]
   tallies = progress.finished_pieces(floor)
-  for part, _ in floor.cards {
+  for part, _ in floor.parts {
     for size, ordered in floor.orders {
-      if floor.in_force(part, size) is some(card) and not card.steps.is_empty() {
+      if floor.in_force(part, size) is some(approved) and not approved.steps.is_empty() {
         finished = "{tallies.get((part, size)) else 0} of {ordered}"
-        rows.push([part, size, card.design, finished, one_piece_takes(catalog, card.steps)])
+        rows.push([part, size, approved.design, finished, one_piece_takes(catalog, approved.steps)])
       }
     }
   }
@@ -109,9 +109,9 @@ fn section(heading: Str, rows: [Row]) -> List<List<Text>> {
 
 pub fn stages(both: Both) -> Text {
   var rows: List<List<Text>> = [["Part", "Size", "Pieces at each stage"]]
-  for part, _ in both.season.floor.cards {
+  for part, _ in both.season.floor.parts {
     for size, _ in both.season.floor.orders {
-      if both.season.floor.card(part, size).is_empty() { continue }
+      if both.season.floor.approved_steps(part, size).is_empty() { continue }
       counts = both.tracker.at_each_stage(part, size).map(((stage, pieces)) => "{pieces} {stage}")
       rows.push([part, size, counts.join(", ")])
     }

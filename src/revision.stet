@@ -1,23 +1,23 @@
-// Decides what the approved card means for one piece.
+// Decides what the approved steps mean for one piece.
 //
 // A verdict is never stored. It's worked out from the steps that are on the piece, so revisions
 // that overlap, or that the designer takes back, need no handling of their own.
 import ./design { Step }
 
 pub type Fate =
-  | carry_on  // All that's on the piece is on the card.
-  | rework    // It can be taken back to where it matches the card.
+  | carry_on  // All that's on the piece is approved.
+  | rework    // It can be taken back to where it matches the approved steps.
   | give_up   // It can't be used, so it gives up the trimmings that can be reached.
 
 // The piece's first `kept` steps stay, and the rest are to be undone, last first.
 pub data Verdict { fate: Fate, kept: Size }
 
-// `done` is the steps on the piece. An empty card means that the part has been dropped.
-pub fn judge(done: [Step], card: [Step]) -> Verdict {
+// `done` is the steps on the piece. `approved` is empty if the part has been dropped.
+pub fn judge(done: [Step], approved: [Step]) -> Verdict {
   claim result.kept <= done.size
 
-  // A piece is left alone just when all of its steps are the card's first ones.
-  claim (result.fate is :carry_on) == agree(done, card, done.size)
+  // A piece is left alone just when all of its steps are the first approved ones.
+  claim (result.fate is :carry_on) == agree(done, approved, done.size)
   claim if result.fate is :carry_on { result.kept == done.size }
 
   // Nobody is told to undo a permanent step.
@@ -25,12 +25,16 @@ pub fn judge(done: [Step], card: [Step]) -> Verdict {
 
   // Rework goes back to the first changed step, and no further.
   claim if result.fate is :rework {
-    card.size > 0 and agree(done, card, result.kept) and not agree(done, card, result.kept + 1)
+    approved.size > 0
+      and agree(done, approved, result.kept)
+      and not agree(done, approved, result.kept + 1)
   }
 
   // No piece is given up while its part is wanted and some amount of undoing would save it.
-  claim if result.fate is :give_up and card.size > 0 {
-    every kept in 0..=done.size { not (can_undo_to(done, kept) and agree(done, card, kept)) }
+  claim if result.fate is :give_up and approved.size > 0 {
+    every kept in 0..=done.size {
+      not (can_undo_to(done, kept) and agree(done, approved, kept))
+    }
   }
 
   // One that's given up loses each trimming that can be reached, and the undoing stops there.
@@ -40,11 +44,13 @@ pub fn judge(done: [Step], card: [Step]) -> Verdict {
 
   claim if result.fate is :give_up and result.kept < done.size { done[result.kept].has_trimmings() }
 
-  matching = done.common_prefix(card).size
+  matching = done.common_prefix(approved).size
   if matching == done.size { return Verdict { fate: :carry_on, kept: done.size } }
 
   sealed = if done.find_last_where(step => step.is_permanent) is some(at) { at + 1 } else { 0 }
-  if sealed <= matching and not card.is_empty() { return Verdict { fate: :rework, kept: matching } }
+  if sealed <= matching and not approved.is_empty() {
+    return Verdict { fate: :rework, kept: matching }
+  }
 
   var kept = sealed
   while kept < done.size and not done[kept].has_trimmings() { kept += 1 }
@@ -62,8 +68,8 @@ spec fn can_undo_to(done: [Step], kept: Int) -> Bool {
 
 // A revision makes no difference to a piece that hasn't reached the changed step, even if an
 // earlier revision has sent that piece back.
-pub proof fn later_steps_make_no_difference(done: [Step], card: [Step], revised: [Step]) {
-  require agree(card, revised, done.size)
+pub proof fn later_steps_make_no_difference(done: [Step], approved: [Step], revised: [Step]) {
+  require agree(approved, revised, done.size)
 
-  claim judge(done, revised) == judge(done, card)
+  claim judge(done, revised) == judge(done, approved)
 }

@@ -86,7 +86,7 @@ spec fn is_left_out(was: Workshop, now: Workshop, size: Text, part: Text) -> Boo
   now.orders.has(size)
     and not was.orders.has(size)
     and not was.orders.is_empty()
-    and (every earlier, _ in was.orders { not now.card(part, earlier).is_empty() })
+    and (every earlier, _ in was.orders { not now.approved_steps(part, earlier).is_empty() })
     and now.in_force(part, size) is none
 }
 
@@ -95,17 +95,17 @@ spec fn is_left_out(was: Workshop, now: Workshop, size: Text, part: Text) -> Boo
 fn forgotten_part(floor: Workshop, size: Str, first_orders: Map<Text, Int>) -> Text? {
   claim if result is none {
     every part: Text {
-      not floor.cards.has(part)
+      not floor.parts.has(part)
         or floor.in_force(part, size) is not none
         or any other, _ in floor.orders {
-          not first_orders.has(other) and floor.card(part, other).is_empty()
+          not first_orders.has(other) and floor.approved_steps(part, other).is_empty()
         }
     }
   }
 
-  for part, _ in floor.cards {
+  for part, _ in floor.parts {
     if floor.in_force(part, size) is none and floor.orders.all((other, _) => {
-      first_orders.has(other) or not floor.card(part, other).is_empty()
+      first_orders.has(other) or not floor.approved_steps(part, other).is_empty()
     }) {
       return part
     }
@@ -164,7 +164,7 @@ fn Season.apply(edit self, event: Event) -> Discarded {
   }
 
   claim if event is :order(_, _) | :receive(_) {
-    identical(@floor.pieces, old @floor.pieces) and identical(@floor.cards, old @floor.cards)
+    identical(@floor.pieces, old @floor.pieces) and identical(@floor.parts, old @floor.parts)
   }
 
   claim if succeeds and event is :work(batch, steps) {

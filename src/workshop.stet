@@ -22,7 +22,7 @@ pub spec fn Batch.has(self, ticket: Ticket) -> Bool {
 
 pub type Reason =
   | not_ordered
-  | no_card
+  | not_in_design
   | sent_back
   | finished
   | next_step_is(Text)
@@ -38,7 +38,7 @@ pub Refusal is Shown {
   fn text(self) -> Text {
     why = match @reason {
       :not_ordered => "hasn't been ordered"
-      :no_card => "isn't a part of the approved design"
+      :not_in_design => "isn't a part of the approved design"
       :sent_back => "doesn't match the approved design, so it's on the rework list"
       :finished => "is already finished"
       :next_step_is(name) => "needs {name} next"
@@ -74,26 +74,26 @@ pub TooManyCancelled is Shown {
 // A line that's refused may be left partly recorded, so a refusal has to end the run.
 pub type Workshop {
   pub readonly orders: Map<Text, Count>,  // Outfits, by size. One that's all cancelled stays, at 0.
-  pub readonly cards: Map<Text, InForce>,  // What's approved, by part.
+  pub readonly parts: Map<Text, InForce>,  // What's in force for each part ever approved.
   // A piece that hasn't been started is left out.
   pub readonly pieces: Map<Ticket, List<Step>>,
 }
   // Each started piece was ordered, and its part has been approved at some time.
   claim every ticket, _ in @pieces {
-    @cards.has(ticket.part) and ticket.number <= (@orders.get(ticket.size) else 0)
+    @parts.has(ticket.part) and ticket.number <= (@orders.get(ticket.size) else 0)
   }
 
-pub fn Workshop.new() -> Workshop { Workshop { orders: Map(), cards: Map(), pieces: Map() } }
+pub fn Workshop.new() -> Workshop { Workshop { orders: Map(), parts: Map(), pieces: Map() } }
 
 // Other claims are stated with these four, so each has a claim of its own to catch a slip in it.
 pub fn Workshop.in_force(self, part: Str, size: Str) -> read Approved? {
-  claim if @cards.has(part) { result == @cards[part].for_size(size) } else { result is none }
+  claim if @parts.has(part) { result == @parts[part].for_size(size) } else { result is none }
 
-  (try @cards.get(part)).for_size(size)
+  (try @parts.get(part)).for_size(size)
 }
 
 // It's empty if this size's outfit doesn't have the part.
-pub fn Workshop.card(self, part: Str, size: Str) -> [Step] {
+pub fn Workshop.approved_steps(self, part: Str, size: Str) -> [Step] {
   claim if @in_force(part, size) is some(found) { result == found.steps } else { result.is_empty() }
 
   if @in_force(part, size) is some(found) { found.steps } else { [] }
@@ -106,13 +106,14 @@ pub fn Workshop.done(self, ticket: Ticket) -> [Step] {
 }
 
 pub fn Workshop.verdict(self, ticket: Ticket) -> Verdict {
-  claim result == revision.judge(@pieces.get(ticket) else [], @card(ticket.part, ticket.size))
+  claim result
+    == revision.judge(@pieces.get(ticket) else [], @approved_steps(ticket.part, ticket.size))
 
-  revision.judge(@done(ticket), @card(ticket.part, ticket.size))
+  revision.judge(@done(ticket), @approved_steps(ticket.part, ticket.size))
 }
 
 pub fn Workshop.order(edit self, size: Str, outfits: Quantity) {
-  claim identical(@cards, old @cards) and identical(@pieces, old @pieces)
+  claim identical(@parts, old @parts) and identical(@pieces, old @pieces)
   claim succeeds == (((old @orders).get(size) else 0) + outfits <= Int.max_value())
   claim if succeeds {
     (@orders.get(size) else 0) == ((old @orders).get(size) else 0) + outfits
@@ -130,13 +131,13 @@ pub fn Workshop.approve(edit self, approved: Design, sizes: Sizes = :every_size)
   claim is_approval(old self, self, approved, sizes)
 
   for card in approved.cards {
-    @cards.get_or_insert(card.part, InForce {}).approve(approved.name, card, sizes)
+    @parts.get_or_insert(card.part, InForce {}).approve(approved.name, card, sizes)
   }
 }
 
-// The design's cards are in force for these sizes. The cards of other parts and other sizes, the
-// orders and the pieces are as they were. A diary can't give a part two cards, but the later one
-// would count.
+// The design's cards are in force for these sizes. What's approved for other parts and other sizes,
+// the orders and the pieces are as they were. A diary can't give a part two cards, but the later
+// one would count.
 pub spec fn is_approval(was: Workshop, now: Workshop, approved: Design, sizes: Sizes) -> Bool {
   identical(now.orders, was.orders) and identical(now.pieces, was.pieces) and every part: Text {
     every size: Text {
@@ -161,26 +162,26 @@ pub spec fn Workshop.sewn_on(self, name: Text) -> Int {
   @pieces.values().sum(done => done.sum(step => step.as_trimming(name)))
 }
 
-// The orders, the cards and every piece outside the batch are as they were.
+// The orders, the approvals and every piece outside the batch are as they were.
 pub spec fn changes_only(batch: Batch, was: Workshop, now: Workshop) -> Bool {
-  identical(now.orders, was.orders) and identical(now.cards, was.cards) and every ticket: Ticket {
+  identical(now.orders, was.orders) and identical(now.parts, was.parts) and every ticket: Ticket {
     batch.has(ticket) or now.pieces.get(ticket) == was.pieces.get(ticket)
   }
 }
 
-// The piece is ordered and matches the approved card, whose next step has this name.
+// The piece is ordered and matches the approved design, whose next step has this name.
 spec fn Workshop.can_work(self, ticket: Ticket, step_name: Str) -> Bool {
-  (done, card) = (@done(ticket), @card(ticket.part, ticket.size))
+  (done, approved) = (@done(ticket), @approved_steps(ticket.part, ticket.size))
   ticket.number <= (@orders.get(ticket.size) else 0)
-    and agree(done, card, done.size)
-    and done.size < card.size
-    and card[done.size].name == step_name
+    and agree(done, approved, done.size)
+    and done.size < approved.size
+    and approved[done.size].name == step_name
 }
 
-// The piece has gained the approved card's next step, and nothing else.
+// The piece has gained the next approved step, and nothing else.
 spec fn has_advanced(ticket: Ticket, was: Workshop, now: Workshop) -> Bool {
   done = was.done(ticket)
-  was.card(ticket.part, ticket.size).get(done.size) is some(next)
+  was.approved_steps(ticket.part, ticket.size).get(done.size) is some(next)
     and now.done(ticket) == done + [next]
 }
 
@@ -240,9 +241,9 @@ fn Workshop.work_on(edit self, ticket: Ticket, step_name: Str) -> Step {
     }
   }
 
-  // Nothing is sewn on to a piece that doesn't match the approved card.
+  // Nothing is sewn on to a piece that doesn't match the approved design.
   claim if succeeds {
-    agree(@done(ticket), @card(ticket.part, ticket.size), @done(ticket).size)
+    agree(@done(ticket), @approved_steps(ticket.part, ticket.size), @done(ticket).size)
   }
 
   step = @next_step(ticket) catch reason { fail Refusal { ticket, reason } }
@@ -255,9 +256,9 @@ fn Workshop.next_step(self, ticket: Ticket) -> Step {
   if ticket.number > (@orders.get(ticket.size) else 0) { fail Reason.not_ordered }
   verdict = @verdict(ticket)
   if verdict.fate is not :carry_on { fail Reason.sent_back }
-  card = @card(ticket.part, ticket.size)
-  if card.is_empty() { fail Reason.no_card }
-  card.get(verdict.kept) else fail Reason.finished
+  approved = @approved_steps(ticket.part, ticket.size)
+  if approved.is_empty() { fail Reason.not_in_design }
+  approved.get(verdict.kept) else fail Reason.finished
 }
 
 // The piece's verdict sends its top step back, and that step has this name.
@@ -439,9 +440,9 @@ pub spec fn Workshop.is_among_last(self, ticket: Ticket, size: Text, outfits: In
 }
 
 // The size's order is that much smaller, and the pieces with its highest numbers have gone. The
-// other orders, the other pieces and the cards are as they were.
+// other orders, the other pieces and the approvals are as they were.
 pub spec fn is_cancellation(was: Workshop, now: Workshop, size: Text, outfits: Int) -> Bool {
-  identical(now.cards, was.cards)
+  identical(now.parts, was.parts)
     and now.orders.get(size) is some(left)
     and left == (was.orders.get(size) else 0) - outfits
     and every other: Text {
@@ -537,7 +538,7 @@ fn Workshop.started_above(self, size: Str, number: Count) -> List<Ticket> {
   }
 
   var tickets = List<Ticket>()
-  for part, _ in @cards {
+  for part, _ in @parts {
     invariant every other: Ticket {
       tickets.has(other)
         == (@pieces.has(other)
@@ -567,7 +568,7 @@ fn Workshop.started_above(self, size: Str, number: Count) -> List<Ticket> {
 
 // Pieces are listed by part, size and number.
 pub fn Workshop.place_in_list(self, ticket: Ticket) -> (Int, Int, Int) {
-  part = @cards.position(ticket.part) else panic("a started part has a card")
+  part = @parts.position(ticket.part) else panic("a started part was approved")
   size = @orders.position(ticket.size) else panic("a started piece was ordered")
   (part, size, ticket.number)
 }

@@ -14,7 +14,7 @@ test "work has to be the next step of an ordered piece" {
   expect floor.work(skirts(4, 4), "plumes") fails Refusal { reason: :finished, .. }
   expect floor.work(skirts(11, 11), "cut") fails Refusal { reason: :not_ordered, .. }
   expect floor.work(Batch { ..skirts(1, 1), part: "hat" }, "cut") fails Refusal {
-    reason: :no_card,
+    reason: :not_in_design,
     ..,
   }
 }
