@@ -135,8 +135,8 @@ fn Season.apply(edit self, event: Event) -> Discarded {
   // An order adds its outfits to its own size, and a delivery changes no order.
   claim if succeeds and event is :order(size, outfits) {
     every other: Text {
-      (@floor.orders.get(other) else 0)
-        == ((old @floor.orders).get(other) else 0) + (if other == size { outfits } else { 0 })
+      @floor.ordered(other)
+        == (old @floor).ordered(other) + (if other == size { outfits } else { 0 })
     }
   }
 

@@ -85,7 +85,13 @@ pub type Workshop {
 
 pub fn Workshop.new() -> Workshop { Workshop { orders: Map(), parts: Map(), pieces: Map() } }
 
-// Other claims are stated with these four, so each has a claim of its own to catch a slip in it.
+// Other claims are stated with these five, so each has a claim of its own to catch a slip in it.
+pub fn Workshop.ordered(self, size: Str) -> Count {
+  claim if @orders.has(size) { result == @orders[size] } else { result == 0 }
+
+  @orders.get(size) else 0
+}
+
 pub fn Workshop.in_force(self, part: Str, size: Str) -> read Approved? {
   claim if @parts.has(part) { result == @parts[part].for_size(size) } else { result is none }
 
@@ -114,17 +120,14 @@ pub fn Workshop.verdict(self, ticket: Ticket) -> Verdict {
 
 pub fn Workshop.order(edit self, size: Str, outfits: Quantity) {
   claim identical(@parts, old @parts) and identical(@pieces, old @pieces)
-  claim succeeds == (((old @orders).get(size) else 0) + outfits <= Int.max_value())
-  claim if succeeds {
-    (@orders.get(size) else 0) == ((old @orders).get(size) else 0) + outfits
-  }
+  claim succeeds == ((old self).ordered(size) + outfits <= Int.max_value())
+  claim if succeeds { @ordered(size) == (old self).ordered(size) + outfits }
 
   claim every other: Text {
     other == size or @orders.get(other) == (old @orders).get(other)
   }
 
-  so_far: Int = @orders.get(size) else 0
-  @orders[size] = so_far.checked_add(outfits) else fail TooLarge {}
+  @orders[size] = @ordered(size).checked_add(outfits) else fail TooLarge {}
 }
 
 pub fn Workshop.approve(edit self, approved: Design, sizes: Sizes = :every_size) {
@@ -172,7 +175,7 @@ pub spec fn changes_only(batch: Batch, was: Workshop, now: Workshop) -> Bool {
 // The piece is ordered and matches the approved design, whose next step has this name.
 spec fn Workshop.can_work(self, ticket: Ticket, step_name: Str) -> Bool {
   (done, approved) = (@done(ticket), @approved_steps(ticket.part, ticket.size))
-  ticket.number <= (@orders.get(ticket.size) else 0)
+  ticket.number <= @ordered(ticket.size)
     and agree(done, approved, done.size)
     and done.size < approved.size
     and approved[done.size].name == step_name
@@ -253,7 +256,7 @@ fn Workshop.work_on(edit self, ticket: Ticket, step_name: Str) -> Step {
 }
 
 fn Workshop.next_step(self, ticket: Ticket) -> Step {
-  if ticket.number > (@orders.get(ticket.size) else 0) { fail Reason.not_ordered }
+  if ticket.number > @ordered(ticket.size) { fail Reason.not_ordered }
   verdict = @verdict(ticket)
   if verdict.fate is not :carry_on { fail Reason.sent_back }
   approved = @approved_steps(ticket.part, ticket.size)
@@ -436,7 +439,7 @@ pub fn Workshop.discard(edit self, batch: Batch, is_lost: Bool) -> List<Scrap> {
 
 // The piece has one of the highest numbers in this size's order.
 pub spec fn Workshop.is_among_last(self, ticket: Ticket, size: Text, outfits: Int) -> Bool {
-  ticket.size == size and ticket.number > (@orders.get(size) else 0) - outfits
+  ticket.size == size and ticket.number > @ordered(size) - outfits
 }
 
 // The size's order is that much smaller, and the pieces with its highest numbers have gone. The
@@ -444,7 +447,7 @@ pub spec fn Workshop.is_among_last(self, ticket: Ticket, size: Text, outfits: In
 pub spec fn is_cancellation(was: Workshop, now: Workshop, size: Text, outfits: Int) -> Bool {
   identical(now.parts, was.parts)
     and now.orders.get(size) is some(left)
-    and left == (was.orders.get(size) else 0) - outfits
+    and left == was.ordered(size) - outfits
     and every other: Text {
       other == size or now.orders.get(other) == was.orders.get(other)
     }
@@ -462,7 +465,7 @@ pub spec fn is_cancellation(was: Workshop, now: Workshop, size: Text, outfits: I
 pub fn Workshop.cancel(edit self, size: Str, outfits: Quantity) -> List<Scrap> {
   claim if succeeds { is_cancellation(old self, self, size, outfits) }
   claim fails
-    == (outfits > ((old @orders).get(size) else 0) or any ticket: Ticket {
+    == (outfits > (old self).ordered(size) or any ticket: Ticket {
       (old self).is_among_last(ticket, size, outfits) and (old self).has_salvage(ticket)
     })
 
@@ -483,14 +486,12 @@ pub fn Workshop.cancel(edit self, size: Str, outfits: Quantity) -> List<Scrap> {
 
   // Nobody who's still dancing loses a piece.
   claim every ticket: Ticket {
-    if ticket.number <= (@orders.get(ticket.size) else 0) {
-      @pieces.get(ticket) == (old @pieces).get(ticket)
-    }
+    if ticket.number <= @ordered(ticket.size) { @pieces.get(ticket) == (old @pieces).get(ticket) }
   }
 
   claim every name: Text { @on_pieces(name) <= (old self).on_pieces(name) }
 
-  ordered: Count = @orders.get(size) else 0
+  ordered = @ordered(size)
   left = Count.of(ordered - outfits) else fail TooManyCancelled { size, ordered }
 
   tickets = @started_above(size, left)
@@ -529,7 +530,7 @@ fn Workshop.started_above(self, size: Str, number: Count) -> List<Ticket> {
     result.has(ticket) == (@pieces.has(ticket) and ticket.size == size and ticket.number > number)
   }
 
-  ordered: Count = @orders.get(size) else 0
+  ordered = @ordered(size)
 
   // It's quickest to look each number up, unless there are more of them than there are pieces.
   if ordered - number > @pieces.size {
