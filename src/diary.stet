@@ -3,7 +3,7 @@ import unicode
 import ./approval { Sizes }
 import ./design { Card, Design, Step }
 import ./materials { Amount, Material, Quantity }
-import ./workshop { Batch }
+import ./pieces { Batch }
 
 pub type Event =
   | order(size: Text, outfits: Quantity)

@@ -2,8 +2,9 @@
 import ./approval { Sizes }
 import ./design { Design, Step }
 import ./materials { Amount, TooLarge, Totals }
+import ./pieces { Batch, Ticket }
 import ./revision { Fate, agree }
-import ./workshop { Batch, Ticket, Workshop, is_approval }
+import ./workshop { Workshop, is_approval }
 
 // A figure for each part and size, which is 0 if it's left out. These are counted in one pass over
 // the pieces, since a parade has thousands of parts and sizes.

@@ -1,3 +1,4 @@
+import ./refusals { Refusal }
 import ./samples {
   cut, design_of, g_skirts, with_own_g, gold_plumes, halfway, sew, short_cut, skirts, stones,
   white_plumes, zigzag,
@@ -99,7 +100,7 @@ test "a part that's new for one size is no part of another's outfit" {
   floor.approve(design_of("hat", [gold_plumes]), :only(["G"]))
   expect complete_outfits(floor)["M"] == 4 and still_needed(floor)["gold"] == 12
   expect floor.work(Batch { ..g_skirts(1, 1), part: "hat" }, "plumes") succeeds
-  expect floor.work(Batch { ..skirts(1, 1), part: "hat" }, "plumes") fails workshop.Refusal {
+  expect floor.work(Batch { ..skirts(1, 1), part: "hat" }, "plumes") fails Refusal {
     reason: :not_in_design,
     ..,
   }

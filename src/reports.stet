@@ -3,9 +3,10 @@ import unicode
 import ./comparison { Both, Comparison, Row }
 import ./design { Step }
 import ./materials { Material }
+import ./pieces { Batch }
 import ./progress { Job }
 import ./store { Store }
-import ./workshop { Batch, Workshop }
+import ./workshop { Workshop }
 
 pub fn stock(catalog: [Material], floor: Workshop, store: Store) -> Text {
   needed = progress.still_needed(floor)

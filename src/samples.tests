@@ -1,7 +1,8 @@
 // Materials and steps that several modules' tests use.
 import ./design { Card, Design, Step }
 import ./materials { Amount, Material, Quantity }
-import ./workshop { Batch, Scrap, Ticket, Workshop }
+import ./pieces { Batch, Scrap, Ticket }
+import ./workshop { Workshop }
 
 pub fn satin(quantity: Quantity) -> Amount {
   Amount { material: Material { name: "satin", unit: "cm", is_trimming: false }, quantity }

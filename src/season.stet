@@ -1,10 +1,9 @@
 // Follows the diary the new way: the workshop decides, and the Python store books the materials.
 import ./diary { BadLine, Entry, Event, Week }
 import ./materials { quantity_in }
+import ./pieces { Scrap, Ticket }
 import ./store { Store, delivered, given_out, taken_back }
-import ./workshop {
-  Scrap, Ticket, Workshop, changes_only, has_gone_back, is_approval, is_cancellation,
-}
+import ./workshop { Workshop, changes_only, has_gone_back, is_approval, is_cancellation }
 
 pub type Season { pub readonly floor: Workshop, pub readonly store: Store }
 

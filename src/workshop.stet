@@ -2,74 +2,9 @@
 import ./approval { Approved, InForce, Sizes }
 import ./design { Design, Step }
 import ./materials { Amount, Count, Quantity, TooLarge, Totals, quantity_in }
+import ./pieces { Batch, Scrap, Ticket }
+import ./refusals { Reason, Refusal, TooManyCancelled, TooManyDamaged }
 import ./revision { Verdict, agree }
-
-// Names one piece. Each part's pieces in a size are numbered from 1 up to that size's order.
-pub data Ticket { part: Text, size: Text, number: Quantity }
-
-// A piece that's been thrown away, and the steps that were on it.
-pub data Scrap { ticket: Ticket, done: List<Step> }
-
-pub data Batch { part: Text, size: Text, first: Quantity, last: Quantity } where first <= last
-
-pub fn Batch.pieces(self) -> Int { @last - @first + 1 }
-
-fn Batch.ticket(self, number: Quantity) -> Ticket { Ticket { part: @part, size: @size, number } }
-
-pub spec fn Batch.has(self, ticket: Ticket) -> Bool {
-  ticket.part == @part and ticket.size == @size and @first <= ticket.number <= @last
-}
-
-pub type Reason =
-  | not_ordered
-  | not_in_design
-  | sent_back
-  | finished
-  | next_step_is(Text)
-  | nothing_to_undo
-  | top_step_is(Text)
-  | not_started
-  | salvage_first(next_step: Text)
-  | salvage_before_cancel(next_step: Text)
-
-pub data Refusal { ticket: Ticket, reason: Reason }
-
-pub Refusal is Shown {
-  fn text(self) -> Text {
-    why = match @reason {
-      :not_ordered => "hasn't been ordered"
-      :not_in_design => "isn't a part of the approved design"
-      :sent_back => "doesn't match the approved design, so it's on the rework list"
-      :finished => "is already finished"
-      :next_step_is(name) => "needs {name} next"
-      :nothing_to_undo => "has nothing to undo"
-      :top_step_is(name) => "needs {name} undone next"
-      :not_started => "hasn't been started"
-      :salvage_first(name) => "has trimmings to salvage: undo {name} next, "
-        + "or end this line with lost if they went with it"
-      :salvage_before_cancel(name) => "has trimmings to salvage: undo {name} next, "
-        + "or discard it as lost, before its number is cancelled"
-    }
-
-    "{@ticket.part} {@ticket.size} {@ticket.number} {why}"
-  }
-}
-
-pub data TooManyDamaged { material: Text, removed: Int }
-
-pub TooManyDamaged is Shown {
-  fn text(self) -> Text {
-    "more {@material} is damaged than the {@removed} that could be salvaged"
-  }
-}
-
-pub data TooManyCancelled { size: Text, ordered: Count }
-
-pub TooManyCancelled is Shown {
-  fn text(self) -> Text {
-    "this cancels more than the {@ordered} on order in size {@size}"
-  }
-}
 
 // A line that's refused may be left partly recorded, so a refusal has to end the run.
 pub type Workshop {
