@@ -11,8 +11,13 @@ pub type Reason =
   | nothing_to_undo
   | top_step_is(Text)
   | not_started
-  | salvage_first(next_step: Text)
-  | salvage_before_cancel(next_step: Text)
+  | salvage_first(next_step: Text, Disposal)
+
+// The lines that throw pieces away, and how each can say that the trimmings really went too.
+pub table Disposal | if_lost: Str {
+  discard          | "end this line with lost if they went with it"
+  cancel           | "discard it as lost, before its number is cancelled"
+}
 
 pub data Refusal { ticket: Ticket, reason: Reason }
 
@@ -27,10 +32,8 @@ pub Refusal is Shown {
       :nothing_to_undo => "has nothing to undo"
       :top_step_is(name) => "needs {name} undone next"
       :not_started => "hasn't been started"
-      :salvage_first(name) => "has trimmings to salvage: undo {name} next, "
-        + "or end this line with lost if they went with it"
-      :salvage_before_cancel(name) => "has trimmings to salvage: undo {name} next, "
-        + "or discard it as lost, before its number is cancelled"
+      :salvage_first(name, disposal) =>
+        "has trimmings to salvage: undo {name} next, or {disposal.if_lost}"
     }
 
     "{@ticket.part} {@ticket.size} {@ticket.number} {why}"

@@ -6,7 +6,7 @@ import ./approval { Approved, InForce, Sizes }
 import ./design { Design, Step }
 import ./materials { Amount, Count, Quantity, TooLarge, Totals, quantity_in }
 import ./pieces { Batch, Scrap, Ticket }
-import ./refusals { Reason, Refusal, TooManyCancelled, TooManyDamaged }
+import ./refusals { Disposal, Reason, Refusal, TooManyCancelled, TooManyDamaged }
 import ./revision { Verdict, agree }
 
 // A line that's refused may be left partly recorded, so a refusal has to end the run.

@@ -88,8 +88,19 @@ test "a refused discard names the first piece with something to salvage, and its
   _ = floor.undo(skirts(1, 1), "plumes", [])
   expect floor.discard(skirts(1, 8), is_lost: false) fails Refusal {
     ticket: Ticket { part: "skirt", size: "M", number: 2 },
-    reason: :salvage_first("hem"),
+    reason: :salvage_first("hem", :discard),
   }
+}
+
+test "a discard is refused at its lowest number that's unstarted or has something to salvage" {
+  var floor = changed_to_gold()
+  _ = floor.discard(skirts(2, 2), is_lost: true)
+  expect floor.discard(skirts(1, 3), is_lost: false) fails Refusal {
+    reason: :salvage_first(_, _),
+    ..,
+  }
+
+  expect floor.discard(skirts(2, 3), is_lost: false) fails Refusal { reason: :not_started, .. }
 }
 
 test "trimmings that aren't listed to be salvaged don't stop a discard" {
@@ -173,7 +184,7 @@ test "a cancellation is refused while one of its pieces has trimmings to salvage
   expect floor.cancel("M", 6).size == 4
   expect floor.cancel("M", 2) fails Refusal {
     ticket: Ticket { part: "skirt", size: "M", number: 3 },
-    reason: :salvage_before_cancel("plumes"),
+    reason: :salvage_first("plumes", :cancel),
   }
 }
 

@@ -34,30 +34,23 @@ pub fn Workshop.discard(edit self, batch: Batch, is_lost: Bool) -> List<Scrap> {
 
   claim every name: Text { @on_pieces(name) <= (old self).on_pieces(name) }
 
-  var discarded = List<Scrap>()
+  var tickets = List<Ticket>()
   for offset in 0..batch.pieces() {
-    invariant every ticket: Ticket {
-      if batch.has(ticket) and ticket.number < batch.first + offset {
-        (old self).can_discard(ticket, is_lost) and not @pieces.has(ticket)
-      } else {
-        @pieces.get(ticket) == (old @pieces).get(ticket)
-      }
+    invariant tickets.size == offset and every at, listed in tickets {
+      listed == batch.ticket(batch.first + at) and @can_discard(listed, is_lost)
     }
 
-    invariant discarded.size == offset and every at, scrap in discarded {
-      scrap.ticket == batch.ticket(batch.first + at) and scrap.done == (old self).done(scrap.ticket)
+    invariant every other: Ticket {
+      tickets.has(other) == (batch.has(other) and other.number < batch.first + offset)
     }
 
     ticket = batch.ticket(batch.first + offset)
-    if not is_lost and @next_to_salvage(ticket) is some(name) {
-      fail Refusal { ticket, reason: :salvage_first(name) }
-    }
-
-    done = @pieces.swap_remove(ticket) else fail Refusal { ticket, reason: :not_started }
-    discarded.push(Scrap { ticket, done })
+    if not @pieces.has(ticket) { fail Refusal { ticket, reason: :not_started } }
+    if not is_lost { @check_salvage(ticket, :discard) }
+    tickets.push(ticket)
   }
 
-  discarded
+  @throw_away(tickets)
 }
 
 // The piece has one of the highest numbers in this size's order.
@@ -118,30 +111,8 @@ pub fn Workshop.cancel(edit self, size: Str, outfits: Quantity) -> List<Scrap> {
   left = Count.of(ordered - outfits) else fail TooManyCancelled { size, ordered }
 
   tickets = @started_above(size, left)
-  for ticket in tickets {
-    if @next_to_salvage(ticket) is some(name) {
-      fail Refusal { ticket, reason: :salvage_before_cancel(name) }
-    }
-  }
-
-  var discarded = List<Scrap>()
-  for at, ticket in tickets {
-    invariant every other: Ticket {
-      if tickets[..at].has(other) {
-        not @pieces.has(other)
-      } else {
-        @pieces.get(other) == (old @pieces).get(other)
-      }
-    }
-
-    invariant discarded.size == at and every index, scrap in discarded {
-      scrap.ticket == tickets[index] and scrap.done == (old self).done(scrap.ticket)
-    }
-
-    done = @pieces.swap_remove(ticket) else panic("the piece was started")
-    discarded.push(Scrap { ticket, done })
-  }
-
+  for ticket in tickets { @check_salvage(ticket, :cancel) }
+  discarded = @throw_away(tickets)
   @orders[size] = left
   discarded
 }
@@ -190,11 +161,53 @@ fn Workshop.started_above(self, size: Str, number: Count) -> List<Ticket> {
   tickets
 }
 
-// If the piece has trimmings to salvage, names its top step, which has to come off first even if it
-// has none itself.
-fn Workshop.next_to_salvage(self, ticket: Ticket) -> Text? {
-  claim (result is not none) == @has_salvage(ticket)
+// Refuses a piece that has trimmings to salvage. The refusal names its top step, which has to come
+// off first even if it has none itself.
+fn Workshop.check_salvage(self, ticket: Ticket, disposal: Disposal) {
+  claim fails == @has_salvage(ticket)
 
   steps = @to_undo(ticket)
-  if steps.any(step => step.has_trimmings()) { steps.last()?.name } else { none }
+  if steps.last() is some(top) and steps.any(step => step.has_trimmings()) {
+    fail Refusal { ticket, reason: :salvage_first(top.name, disposal) }
+  }
+}
+
+fn Workshop.throw_away(edit self, tickets: [Ticket]) -> List<Scrap> {
+  proved require tickets.all_distinct(ticket => ticket)
+  proved require every ticket in tickets { @pieces.has(ticket) }
+
+  claim identical(@orders, old @orders) and identical(@parts, old @parts)
+  claim every ticket: Ticket {
+    if tickets.has(ticket) {
+      not @pieces.has(ticket)
+    } else {
+      @pieces.get(ticket) == (old @pieces).get(ticket)
+    }
+  }
+
+  claim result.size == tickets.size and every at, scrap in result {
+    scrap.ticket == tickets[at] and scrap.done == (old self).done(scrap.ticket)
+  }
+
+  claim every name: Text { @on_pieces(name) <= (old self).on_pieces(name) }
+
+  var discarded = List<Scrap>()
+  for at, ticket in tickets {
+    invariant every other: Ticket {
+      if tickets[..at].has(other) {
+        not @pieces.has(other)
+      } else {
+        @pieces.get(other) == (old @pieces).get(other)
+      }
+    }
+
+    invariant discarded.size == at and every index, scrap in discarded {
+      scrap.ticket == tickets[index] and scrap.done == (old self).done(scrap.ticket)
+    }
+
+    done = @pieces.swap_remove(ticket) else panic("the piece was started")
+    discarded.push(Scrap { ticket, done })
+  }
+
+  discarded
 }
