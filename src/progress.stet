@@ -19,7 +19,7 @@ pub fn complete_outfits(floor: Workshop) -> Map<Text, Int> {
   finished = finished_pieces(floor)
   var complete = Map<Text, Int>()
   for size, _ in floor.orders {
-    parts = floor.parts.keys().filter(part => not floor.approved_steps(part, size).is_empty())
+    parts = floor.parts.keys().filter(part => floor.has_part(part, size))
     complete[size] = parts.map(part => finished.get((part, size)) else 0).min() else 0
   }
 

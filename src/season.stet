@@ -1,5 +1,6 @@
 // Follows the diary the new way: the workshop decides, and the Python store books the materials.
 import ./diary { BadLine, Entry, Event, Week }
+import ./late_sizes { NewSizes, has_order_for, is_left_out }
 import ./materials { quantity_in }
 import ./pieces { Scrap, Ticket }
 import ./store { Store, delivered, given_out, taken_back }
@@ -43,74 +44,23 @@ pub fn Season.follow_week(edit self, week: Week) -> List<Discarded> {
     }
   }
 
-  has_earlier_sizes = not @floor.orders.is_empty()
-  var discarded = List<Discarded>(), first_orders = Map<Text, Int>()
-  for entry in week.entries {
+  new_sizes = NewSizes.of(week, @floor)
+  var discarded = List<Discarded>()
+  for at, entry in week.entries {
     invariant every name: Text {
       taken_back(name) + @floor.on_pieces(name) <= given_out(name) + (old @floor).on_pieces(name)
     }
 
     invariant every size: Text {
-      @floor.orders.has(size) == ((old @floor.orders).has(size) or first_orders.has(size))
-        and not ((old @floor.orders).has(size) and first_orders.has(size))
-    }
-
-    if entry.event is :order(size, _) and not @floor.orders.has(size) {
-      first_orders[size] = entry.line
+      @floor.orders.has(size)
+        == ((old @floor.orders).has(size) or has_order_for(week.entries[..at], size))
     }
 
     discarded.push(@record(entry))
   }
 
-  for size, line in first_orders {
-    invariant every checked: Text {
-      every part: Text {
-        _rest.has(checked) or not is_left_out(old @floor, @floor, checked, part)
-      }
-    }
-
-    if has_earlier_sizes and forgotten_part(@floor, size, first_orders) is some(part) {
-      message = "size {size} has no {part}, which every earlier size has: "
-        + "approve or drop it for {size} in week {week.number}"
-      fail BadLine { line, message }
-    }
-  }
-
+  new_sizes.check(@floor)
   discarded
-}
-
-// The size was first ordered in the week that went from `was` to `now`. There are sizes from
-// earlier weeks, and each has the part, but no approval has set or dropped it for this one.
-spec fn is_left_out(was: Workshop, now: Workshop, size: Text, part: Text) -> Bool {
-  now.orders.has(size)
-    and not was.orders.has(size)
-    and not was.orders.is_empty()
-    and (every earlier, _ in was.orders { not now.approved_steps(part, earlier).is_empty() })
-    and now.in_force(part, size) is none
-}
-
-// Finds the first part that's in the outfit of every size from earlier weeks, but that no approval
-// has set or dropped for this one. `first_orders` has the line of each size that's new this week.
-fn forgotten_part(floor: Workshop, size: Str, first_orders: Map<Text, Int>) -> Text? {
-  claim if result is none {
-    every part: Text {
-      not floor.parts.has(part)
-        or floor.in_force(part, size) is not none
-        or any other, _ in floor.orders {
-          not first_orders.has(other) and floor.approved_steps(part, other).is_empty()
-        }
-    }
-  }
-
-  for part, _ in floor.parts {
-    if floor.in_force(part, size) is none and floor.orders.all((other, _) => {
-      first_orders.has(other) or not floor.approved_steps(part, other).is_empty()
-    }) {
-      return part
-    }
-  }
-
-  none
 }
 
 pub fn Season.record(edit self, entry: Entry) -> Discarded {

@@ -56,6 +56,10 @@ pub fn Workshop.verdict(self, ticket: Ticket) -> Verdict {
   revision.judge(@done(ticket), @approved_steps(ticket.part, ticket.size))
 }
 
+pub fn Workshop.has_part(self, part: Str, size: Str) -> Bool {
+  not @approved_steps(part, size).is_empty()
+}
+
 pub fn Workshop.to_undo(self, ticket: Ticket) -> [Step] { @done(ticket)[@verdict(ticket).kept..] }
 
 // Pieces are listed by part, size and number.
