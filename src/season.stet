@@ -68,20 +68,9 @@ pub fn Season.record(edit self, entry: Entry) -> Discarded {
 }
 
 fn Season.apply(edit self, event: Event) -> Discarded {
-  // A recorded removal goes back to the store once, and nothing else ever does.
-  claim if succeeds and event is :undo(_, _, _) { Store.put_back.calls.size == 1 }
-  claim if event is not :undo(_, _, _) { Store.put_back never called }
-  claim before Store.put_back(_, totals) {
-    last Workshop.undo returned salvaged and identical(salvaged, totals)
-  }
+  // --- The orders ---
 
-  // A delivery is booked in full, and nothing else is booked as one.
-  claim if event is not :receive(_) { Store.receive never called }
-  claim if succeeds and event is :receive(amounts) {
-    every name: Text { delivered(name) == quantity_in(amounts, name) }
-  }
-
-  // An order adds its outfits to its own size, and a delivery changes no order.
+  // An order adds its outfits to its own size, and a cancellation takes them off.
   claim if succeeds and event is :order(size, outfits) {
     every other: Text {
       @floor.ordered(other)
@@ -93,6 +82,9 @@ fn Season.apply(edit self, event: Event) -> Discarded {
     is_cancellation(old @floor, @floor, size, outfits)
   }
 
+  // A delivery changes no order.
+  claim if event is :receive(_) { identical(@floor.orders, old @floor.orders) }
+
   // A size is among the orders from its first `order` on, even at 0.
   claim if succeeds {
     every size: Text {
@@ -101,19 +93,19 @@ fn Season.apply(edit self, event: Event) -> Discarded {
     }
   }
 
-  claim if event is :receive(_) { identical(@floor.orders, old @floor.orders) }
+  // --- The approvals and the pieces ---
 
+  // An entry changes each part or piece that it names, and no other.
   claim if event is :approve(approved, sizes) {
     succeeds and is_approval(old @floor, @floor, approved, sizes)
   }
 
-  // An entry changes each piece that it names, and no other.
-  claim if event is :work(batch, _) | :undo(batch, _, _) | :discard(batch, _) {
-    changes_only(batch, old @floor, @floor)
-  }
-
   claim if event is :order(_, _) | :receive(_) {
     identical(@floor.pieces, old @floor.pieces) and identical(@floor.parts, old @floor.parts)
+  }
+
+  claim if event is :work(batch, _) | :undo(batch, _, _) | :discard(batch, _) {
+    changes_only(batch, old @floor, @floor)
   }
 
   claim if succeeds and event is :work(batch, steps) {
@@ -144,12 +136,12 @@ fn Season.apply(edit self, event: Event) -> Discarded {
     }
   }
 
-  // The store takes back just the trimmings that came off, less the damage that the entry gives.
-  claim if succeeds and event is :undo(_, _, damaged) {
-    every name: Text {
-      taken_back(name) + quantity_in(damaged, name)
-        == (old @floor).sewn_on(name) - @floor.sewn_on(name)
-    }
+  // --- The store ---
+
+  // A delivery is booked in full, and nothing else is booked as one.
+  claim if event is not :receive(_) { Store.receive never called }
+  claim if succeeds and event is :receive(amounts) {
+    every name: Text { delivered(name) == quantity_in(amounts, name) }
   }
 
   // The store gives out just what goes on to the pieces.
@@ -157,6 +149,21 @@ fn Season.apply(edit self, event: Event) -> Discarded {
   claim if succeeds and event is :work(_, _) {
     every name: Text {
       given_out(name) == @floor.on_pieces(name) - (old @floor).on_pieces(name)
+    }
+  }
+
+  // A recorded removal goes back to the store once, and nothing else ever does.
+  claim if succeeds and event is :undo(_, _, _) { Store.put_back.calls.size == 1 }
+  claim if event is not :undo(_, _, _) { Store.put_back never called }
+  claim before Store.put_back(_, totals) {
+    last Workshop.undo returned salvaged and identical(salvaged, totals)
+  }
+
+  // The store takes back just the trimmings that came off, less the damage that the entry gives.
+  claim if succeeds and event is :undo(_, _, damaged) {
+    every name: Text {
+      taken_back(name) + quantity_in(damaged, name)
+        == (old @floor).sewn_on(name) - @floor.sewn_on(name)
     }
   }
 
