@@ -58,7 +58,7 @@ fn Both.outfits(self) -> List<Row> {
 // The old tracker has no piece numbers, so the lists can only be compared by their counts.
 fn Both.sent_back(self) -> List<Row> {
   by_old = @tracker.sent_back()
-  var by_new: progress.Tallies = Map()
+  var by_new: progress.PieceCounts = Map()
   for Job { batch, .. } in progress.rework_list(@season.floor) {
     by_new.get_or_insert((batch.part, batch.size), 0) += batch.pieces()
   }

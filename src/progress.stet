@@ -8,7 +8,7 @@ import ./workshop { Workshop, is_approval }
 
 // A figure for each part and size, which is 0 if it's left out. These are counted in one pass over
 // the pieces, since a parade has thousands of parts and sizes.
-pub type Tallies = Map<(Text, Text), Int>
+pub type PieceCounts = Map<(Text, Text), Int>
 
 // The complete outfits of each ordered size. Any finished pieces of one size go together, whatever
 // their numbers.
@@ -42,14 +42,14 @@ spec fn is_complete(floor: Workshop, size: Text, outfits: Int) -> Bool {
     }
 }
 
-pub fn finished_pieces(floor: Workshop) -> Tallies {
+pub fn finished_pieces(floor: Workshop) -> PieceCounts {
   claim every part: Text {
     every size: Text {
       (result.get((part, size)) else 0) == matching_pieces(floor, part, size)
     }
   }
 
-  var finished: Tallies = Map()
+  var finished: PieceCounts = Map()
   for ticket, done in floor.pieces {
     invariant every part: Text {
       every size: Text {
@@ -114,7 +114,7 @@ pub fn rework_list(floor: Workshop) -> List<Job> {
     fate = floor.verdict(ticket).fate
     undo = floor.to_undo(ticket).reversed()
     if edit jobs.last() is some(job)
-        and follows(ticket, job.batch)
+        and comes_right_after(ticket, job.batch)
         and job.fate == fate
         and job.undo == undo {
       job.batch.last = ticket.number
@@ -125,6 +125,10 @@ pub fn rework_list(floor: Workshop) -> List<Job> {
   }
 
   jobs
+}
+
+fn comes_right_after(ticket: Ticket, batch: Batch) -> Bool {
+  ticket.part == batch.part and ticket.size == batch.size and ticket.number - 1 == batch.last
 }
 
 spec fn times_listed(jobs: [Job], ticket: Ticket) -> Int {
@@ -193,7 +197,8 @@ pub proof fn other_sizes_are_spared(
 
   claim if was.orders.has(size) {
     every part: Text {
-      steps_left(now, kept_steps(now), part, size) == steps_left(was, kept_steps(was), part, size)
+      steps_left(now, count_usable_steps(now), part, size)
+        == steps_left(was, count_usable_steps(was), part, size)
     }
   }
 
@@ -241,10 +246,6 @@ pub proof fn salvage_is_listed(floor: Workshop, ticket: Ticket) {
   }
 }
 
-fn follows(ticket: Ticket, batch: Batch) -> Bool {
-  ticket.part == batch.part and ticket.size == batch.size and ticket.number - 1 == batch.last
-}
-
 // The trimmings that the rework list would free, if none were damaged.
 pub fn still_to_salvage(floor: Workshop) -> Totals {
   materials.total(rework_list(floor).flat_map(job => job.trimmings()))
@@ -252,11 +253,11 @@ pub fn still_to_salvage(floor: Workshop) -> Totals {
 
 // The materials that it would take to finish the order, with its rework and its replacements.
 pub fn still_needed(floor: Workshop) -> Totals {
-  kept = kept_steps(floor)
+  usable = count_usable_steps(floor)
   var needed = List<Amount>()
   for part, _ in floor.parts {
     for size, _ in floor.orders {
-      for (step, pieces) in steps_left(floor, kept, part, size) {
+      for (step, pieces) in steps_left(floor, usable, part, size) {
         needed.append(materials.times(step.amounts, pieces))
       }
     }
@@ -266,72 +267,74 @@ pub fn still_needed(floor: Workshop) -> Totals {
 }
 
 // Each approved step, and how many of the ordered pieces still need it.
-fn steps_left(floor: Workshop, kept: KeptSteps, part: Str, size: Str) -> List<(Step, Int)> {
+fn steps_left(floor: Workshop, usable: UsableCounts, part: Str, size: Str) -> List<(Step, Int)> {
   require floor.orders.has(size)
-  proved require counts_kept_steps(kept, floor)
+  proved require are_usable_counts(usable, floor)
 
   claim result.size == floor.approved_steps(part, size).size
   claim every at, left in result {
     left.0 == floor.approved_steps(part, size)[at]
       and left.1
-        == floor.orders[size]
-          - floor.pieces.entry_list().count(piece => keeps_step(floor, piece.key, part, size, at))
+        == floor.orders[size] - floor.pieces.entry_list()
+          .count(piece => has_usable_step(floor, piece.key, part, size, at))
   }
 
   (steps, ordered) = (floor.approved_steps(part, size), floor.orders[size])
-  List.filled_by(steps.size, at => (steps[at], ordered - (kept.get((part, size, at)) else 0)))
+  List.filled_by(steps.size, at => (steps[at], ordered - (usable.get((part, size, at)) else 0)))
 }
 
-// For a part, a size and a place among their approved steps, how many pieces can keep that step.
-type KeptSteps = Map<(Text, Text, Int), Int>
+// For a part, a size and a place among their approved steps, how many pieces have that step and
+// won't need it again.
+type UsableCounts = Map<(Text, Text, Int), Int>
 
-fn kept_steps(floor: Workshop) -> KeptSteps {
-  claim counts_kept_steps(result, floor)
+fn count_usable_steps(floor: Workshop) -> UsableCounts {
+  claim are_usable_counts(result, floor)
 
-  var kept: KeptSteps = Map()
+  var usable: UsableCounts = Map()
   for ticket, _ in floor.pieces {
     invariant every part: Text {
       every size: Text {
         every at: Size {
-          (kept.get((part, size, at)) else 0) == floor.pieces.entry_list().count(
-            piece => not _rest.has(piece.key) and keeps_step(floor, piece.key, part, size, at)
+          (usable.get((part, size, at)) else 0) == floor.pieces.entry_list().count(
+            piece => not _rest.has(piece.key) and has_usable_step(floor, piece.key, part, size, at)
           )
         }
       }
     }
 
-    spec before = kept
+    spec before = usable
     for at in 0..usable_steps(floor, ticket) {
       invariant every key: (Text, Text, Int) {
-        (kept.get(key) else 0)
+        (usable.get(key) else 0)
           == (before.get(key) else 0)
             + Int(key.0 == ticket.part and key.1 == ticket.size and 0 <= key.2 < at)
       }
 
-      kept.increment((ticket.part, ticket.size, at))
+      usable.increment((ticket.part, ticket.size, at))
     }
   }
 
-  kept
+  usable
 }
 
-spec fn counts_kept_steps(kept: KeptSteps, floor: Workshop) -> Bool {
+spec fn are_usable_counts(usable: UsableCounts, floor: Workshop) -> Bool {
   every part: Text {
     every size: Text {
       every at: Size {
-        (kept.get((part, size, at)) else 0)
-          == floor.pieces.entry_list().count(piece => keeps_step(floor, piece.key, part, size, at))
+        (usable.get((part, size, at)) else 0) == floor.pieces.entry_list()
+          .count(piece => has_usable_step(floor, piece.key, part, size, at))
       }
     }
   }
 }
 
-// The piece is of this part and size, has the approved step at this place, and can keep it.
-spec fn keeps_step(floor: Workshop, ticket: Ticket, part: Str, size: Str, at: Int) -> Bool {
+// The piece is of this part and size, has the approved step at this place, and won't need it again.
+spec fn has_usable_step(floor: Workshop, ticket: Ticket, part: Str, size: Str, at: Int) -> Bool {
   verdict = floor.verdict(ticket)
   ticket.part == part and ticket.size == size and verdict.fate is not :give_up and at < verdict.kept
 }
 
+// A piece that's given up has none, whatever stays on it, since its replacement needs every step.
 fn usable_steps(floor: Workshop, ticket: Ticket) -> Int {
   verdict = floor.verdict(ticket)
   if verdict.fate is :give_up { 0 } else { verdict.kept }

@@ -55,11 +55,11 @@ fn job_row(job: Job) -> List<Text> {
 
 pub fn cards(catalog: [Material], floor: Workshop) -> Text {
   var rows: List<List<Text>> = [["Part", "Size", "Design", "Finished", "One piece takes"]]
-  tallies = progress.finished_pieces(floor)
+  finished_counts = progress.finished_pieces(floor)
   for part, _ in floor.parts {
     for size, ordered in floor.orders {
       if floor.in_force(part, size) is some(approved) and not approved.steps.is_empty() {
-        finished = "{tallies.get((part, size)) else 0} of {ordered}"
+        finished = "{finished_counts.get((part, size)) else 0} of {ordered}"
         rows.push([part, size, approved.design, finished, one_piece_takes(catalog, approved.steps)])
       }
     }
