@@ -63,18 +63,11 @@ fn Both.sent_back(self) -> List<Row> {
     by_new.get_or_insert((batch.part, batch.size), 0) += batch.pieces()
   }
 
-  var rows = List<Row>()
-  for part, _ in @season.floor.parts {
-    for size, _ in @season.floor.orders {
-      rows.push(Row {
-        label: "{part} {size}",
-        by_old: by_old.get((part, size)) else 0,
-        by_new: by_new.get((part, size)) else 0,
-      })
-    }
-  }
-
-  rows
+  @season.floor.lots().map(lot => Row {
+    label: "{lot.part} {lot.size}",
+    by_old: by_old.get((lot.part, lot.size)) else 0,
+    by_new: by_new.get((lot.part, lot.size)) else 0,
+  })
 }
 
 fn Both.shortages(self, catalog: [Material]) -> List<Row> {

@@ -56,13 +56,11 @@ fn job_row(job: Job) -> List<Text> {
 pub fn cards(catalog: [Material], floor: Workshop) -> Text {
   var rows: List<List<Text>> = [["Part", "Size", "Design", "Finished", "One piece takes"]]
   finished_counts = progress.finished_pieces(floor)
-  for part, _ in floor.parts {
-    for size, ordered in floor.orders {
-      if floor.in_force(part, size) is some(approved) and not approved.steps.is_empty() {
-        finished = "{finished_counts.get((part, size)) else 0} of {ordered}"
-        rows.push([part, size, approved.design, finished, one_piece_takes(catalog, approved.steps)])
-      }
-    }
+  for lot in floor.lots() {
+    if lot.is_dropped() { continue }
+    finished = "{finished_counts.get((lot.part, lot.size)) else 0} of {lot.ordered}"
+    takes = one_piece_takes(catalog, lot.approved.steps)
+    rows.push([lot.part, lot.size, lot.approved.design, finished, takes])
   }
 
   unicode.format_table(rows, [])
@@ -110,12 +108,11 @@ fn section(heading: Str, rows: [Row]) -> List<List<Text>> {
 
 pub fn stages(both: Both) -> Text {
   var rows: List<List<Text>> = [["Part", "Size", "Pieces at each stage"]]
-  for part, _ in both.season.floor.parts {
-    for size, _ in both.season.floor.orders {
-      if both.season.floor.approved_steps(part, size).is_empty() { continue }
-      counts = both.tracker.at_each_stage(part, size).map(((stage, pieces)) => "{pieces} {stage}")
-      rows.push([part, size, counts.join(", ")])
-    }
+  for lot in both.season.floor.lots() {
+    if lot.is_dropped() { continue }
+    counts =
+      both.tracker.at_each_stage(lot.part, lot.size).map(((stage, pieces)) => "{pieces} {stage}")
+    rows.push([lot.part, lot.size, counts.join(", ")])
   }
 
   unicode.format_table(rows, [])

@@ -62,6 +62,26 @@ pub fn Workshop.has_part(self, part: Str, size: Str) -> Bool {
 
 pub fn Workshop.to_undo(self, ticket: Ticket) -> [Step] { @done(ticket)[@verdict(ticket).kept..] }
 
+// One part in one ordered size, once an approval has set or dropped it there.
+pub data Lot { part: Str, size: Str, ordered: Count, approved: read Approved }
+
+pub fn Lot.is_dropped(self) -> Bool { @approved.steps.is_empty() }
+
+// They're in the order of the reports. Dropped lots are among them, since they can still have
+// pieces.
+pub fn Workshop.lots(self) -> List<Lot> {
+  var lots = List<Lot>()
+  for part, in_force in @parts {
+    for size, ordered in @orders {
+      if in_force.for_size(size) is some(approved) {
+        lots.push(Lot { part, size, ordered, approved })
+      }
+    }
+  }
+
+  lots
+}
+
 // Pieces are listed by part, size and number.
 pub fn Workshop.place_in_list(self, ticket: Ticket) -> (Int, Int, Int) {
   part = @parts.position(ticket.part) else panic("a started part was approved")

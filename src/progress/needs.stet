@@ -5,11 +5,9 @@ part of progress
 pub fn still_needed(floor: Workshop) -> Totals {
   usable = count_usable_steps(floor)
   var needed = List<Amount>()
-  for part, _ in floor.parts {
-    for size, _ in floor.orders {
-      for (step, pieces) in steps_left(floor, usable, part, size) {
-        needed.append(materials.times(step.amounts, pieces))
-      }
+  for lot in floor.lots() {
+    for (step, pieces) in steps_left(floor, usable, lot.part, lot.size) {
+      needed.append(materials.times(step.amounts, pieces))
     }
   }
 
@@ -18,18 +16,17 @@ pub fn still_needed(floor: Workshop) -> Totals {
 
 // Each approved step, and how many of the ordered pieces still need it.
 fn steps_left(floor: Workshop, usable: UsableCounts, part: Str, size: Str) -> List<(Step, Int)> {
-  require floor.orders.has(size)
   proved require are_usable_counts(usable, floor)
 
   claim result.size == floor.approved_steps(part, size).size
   claim every at, left in result {
     left.0 == floor.approved_steps(part, size)[at]
       and left.1
-        == floor.orders[size] - floor.pieces.entry_list()
+        == floor.ordered(size) - floor.pieces.entry_list()
           .count(piece => has_usable_step(floor, piece.key, part, size, at))
   }
 
-  (steps, ordered) = (floor.approved_steps(part, size), floor.orders[size])
+  (steps, ordered) = (floor.approved_steps(part, size), floor.ordered(size))
   List.filled_by(steps.size, at => (steps[at], ordered - (usable.get((part, size, at)) else 0)))
 }
 
