@@ -42,11 +42,12 @@ pub fn parse(text: Str) -> Diary {
     if not can_be_in_design(keyword) { reader.end_design() }
     if keyword is "part" | "drop" { reader.end_part() }
     reader.line = index + 1
-    if comment is not none and doubt_about_comment(line, words) is some(message) {
-      fail BadLine { line: reader.line, message }
+    {
+      if comment is some(after) { check_comment(words, body, after) }
+      reader.read_line(words)
+    } catch e {
+      fail BadLine { line: reader.line, message: e.message }
     }
-
-    reader.read_line(words) catch e { fail BadLine { line: reader.line, message: e.message } }
   }
 
   reader.end_design()
@@ -71,16 +72,22 @@ fn can_be_in_design(keyword: Str) -> Bool {
   keyword is "part" | "drop" | "step" | "permanent" | "for" | "material" | "trimming"
 }
 
-// Says why the line's first #, which follows these words, may not be meant to begin a comment. It
-// could be in a pattern, as in "step dye color # 12: 5 ink", or a name, as in "approve glitter #2".
-fn doubt_about_comment(line: Str, words: [Str]) -> Text? {
+// Refuses a line whose first # may not be meant to begin a comment. It could be in a pattern, as in
+// "step dye color # 12: 5 ink", or a name, as in "approve glitter #2". `words` are those before it.
+fn check_comment(words: [Str], before: Str, after: Str) {
   if words is ["step" | "permanent", ..] and not words.has(":") {
-    return "a step can't have a # unless its colon comes first, "
-      + "but a comment can go on its own line"
+    fail Mistake {
+      message: "a step can't have a # unless its colon comes first, "
+        + "but a comment can go on its own line",
+    }
   }
 
-  if unicode.words(line).first_where(word => word.has('#')) == "#" { return none }
-  "a name can't have a # in it, and a comment needs a space on each side of its #"
+  neighbors = [before.chars.last(), after.chars.first()]
+  if neighbors.any(neighbor => neighbor is some(c) and not c.is_space()) {
+    fail Mistake {
+      message: "a name can't have a # in it, and a comment needs a space on each side of its #",
+    }
+  }
 }
 
 // The names that have been given so far, each under a key that ignores its case.
