@@ -104,16 +104,38 @@ fn Names.add(edit self, name: Str) {
 
 fn Names.has(self, name: Str) -> Bool { @by_key.get(unicode.name_key(name)) == name }
 
+// A design as its lines give it, while they're being read.
+type WrittenDesign { name: Text, cards: List<WrittenCard> = [] }
+
+// A `part` or `drop` line, and the steps below it.
+type WrittenCard { part: Text, line: Int, is_dropped: Bool, steps: List<WrittenStep> = [] }
+
+// A `step` line, and the amounts that the `for` lines below it give each size.
+type WrittenStep { step: Step, own_amounts: Map<Text, List<Amount>> = Map() }
+
+// A size with its own amounts for any step gets a copy of all the steps, with those amounts in it.
+fn WrittenCard.to_card(self) -> Card {
+  steps = @steps.map(written => written.step)
+  var by_size = Map<Text, List<Step>>()
+  for at, written in @steps {
+    for size, amounts in written.own_amounts {
+      by_size.get_or_insert_by(size, () => steps)[at].amounts = amounts
+    }
+  }
+
+  Card { part: @part, steps, by_size }
+}
+
 type Reader {
   diary: Diary = Diary {},
   line: Int = 0,
-  draft: Design? = none,             // The design whose lines are being read.
-  empty_part_line: Int? = none,      // Where its last part began, until that has a step.
+  design: WrittenDesign? = none,     // The one whose lines are being read.
   parts: Names = Names {},           // From the `part` lines of every design, approved or not.
   sizes: Names = Names {},           // From the `order` and `for` lines.
   ordered_sizes: Set<Text> = Set(),  // From just the `order` lines.
-  step_sizes: Set<Text> = Set(),     // From the `for` lines of the latest step.
 }
+
+fn Reader.latest_card(self) -> edit WrittenCard? { (try @design).cards.last() }
 
 fn Reader.read_line(edit self, words: [Str]) {
   if words.any(word => word.chars.any(c => c.is_unsafe_to_print())) {
@@ -125,12 +147,11 @@ fn Reader.read_line(edit self, words: [Str]) {
     ["trimming", name, unit] => @declare(Material { name, unit, is_trimming: true })
     ["design", name] => @begin_design(name)
     ["part", name] => {
-      @add_card(name)
+      @add_card(name, is_dropped: false)
       @parts.add(name)
-      @empty_part_line = @line
     }
     ["drop", name] => {
-      @add_card(name)
+      @add_card(name, is_dropped: true)
       if not @parts.has(name) {
         fail Mistake { message: "no part named {name} comes before this" }
       }
@@ -193,16 +214,16 @@ fn Reader.begin_design(edit self, name: Str) {
     fail Mistake { message: "there's already a design named {name}" }
   }
 
-  @draft = Design { name, cards: [] }
+  @design = WrittenDesign { name }
 }
 
-fn Reader.add_card(edit self, part: Str) {
-  edit draft = @draft else fail Mistake { message: "this has to be in a design" }
-  if draft.cards.any(card => card.part == part) {
+fn Reader.add_card(edit self, part: Str, is_dropped: Bool) {
+  edit design = @design else fail Mistake { message: "this has to be in a design" }
+  if design.cards.any(card => card.part == part) {
     fail Mistake { message: "this design already has {part}" }
   }
 
-  draft.cards.push(Card { part, steps: [] })
+  design.cards.push(WrittenCard { part, line: @line, is_dropped })
 }
 
 fn Reader.add_step(edit self, words: [Str], is_permanent: Bool) {
@@ -216,37 +237,31 @@ fn Reader.add_step(edit self, words: [Str], is_permanent: Bool) {
 
   amounts = if colon is some(at) { @amounts(words[at + 1..]) } else { [] }
 
-  edit draft = @draft else fail Mistake { message: "a step has to be in a part" }
-  edit card = draft.cards.last() else fail Mistake { message: "a step has to be in a part" }
-  if card.steps.is_empty() and @empty_part_line is none {
+  edit card = @latest_card() else fail Mistake { message: "a step has to be in a part" }
+  if card.is_dropped {
     fail Mistake { message: "{card.part} is dropped, so it can't have steps" }
   }
 
-  if card.steps.any(step => step.name == name) {
+  if card.steps.any(written => written.step.name == name) {
     fail Mistake { message: "{card.part} already has a step named {name}" }
   }
 
   step = Step { name, pattern: pattern.join(" "), is_permanent, amounts }
-  for _, edit steps in card.by_size { steps.push(step) }
-  card.steps.push(step)
-  @empty_part_line = none
-  @step_sizes.clear()
+  card.steps.push(WrittenStep { step })
 }
 
 // In these sizes, the latest step takes these amounts in place of all of its own.
 fn Reader.set_own_amounts(edit self, sizes: [Text], amounts: [Amount]) {
   no_step = Mistake { message: "this has to follow a step of its part" }
-  edit draft = @draft else fail no_step
-  edit card = draft.cards.last() else fail no_step
-  step = card.steps.last() else fail no_step
+  edit card = @latest_card() else fail no_step
+  edit latest = card.steps.last() else fail no_step
   for size in sizes {
     @sizes.add(size)
-    if not @step_sizes.add(size) {
-      fail Mistake { message: "{step.name} already has amounts for {size}" }
+    if latest.own_amounts.has(size) {
+      fail Mistake { message: "{latest.step.name} already has amounts for {size}" }
     }
 
-    edit steps = card.by_size.get_or_insert_by(size, () => card.steps)
-    steps[steps.size - 1].amounts = amounts
+    latest.own_amounts[size] = amounts
   }
 }
 
@@ -262,12 +277,16 @@ fn Reader.first_amount_in(self, words: [Str]) -> Text? {
 
 // A card with no steps drops its part, which mustn't happen because its steps were forgotten.
 fn Reader.end_part(self) {
-  if @empty_part_line is some(line) { fail BadLine { line, message: "this part has no steps" } }
+  if @latest_card() is some(card) and card.steps.is_empty() and not card.is_dropped {
+    fail BadLine { line: card.line, message: "this part has no steps" }
+  }
 }
 
 fn Reader.end_design(edit self) {
   @end_part()
-  if @draft.take() is some(draft) { @diary.designs[draft.name] = Frozen.of(draft) }
+  written = @design.take() else return
+  cards = written.cards.map(card => card.to_card())
+  @diary.designs[written.name] = Frozen.of(Design { name: written.name, cards })
 }
 
 fn Reader.design_named(self, name: Str) -> Frozen<Design> {
