@@ -152,44 +152,58 @@ fn Model.random_slip(self, edit rng: random.Rng) -> Slip {
   Slip { part: parts[rng.below(2)], size, first, last: first + rng.below(highest - first + 1) }
 }
 
+// An action is chosen in proportion to its odds.
+table Action | odds: Size {
+  approve    | 3
+  order      | 2
+  cancel     | 1
+  discard    | 2
+  receive    | 6
+  undo       | 10
+  work       | 19
+}
+
+const action_pool: List<Action> = Action.all.flat_map(action => List.filled(action.odds, action))
+
 // Returns the lines of a random entry, and whether it can have happened.
 fn Model.act(edit self, edit rng: random.Rng) -> (Text, Bool) {
   slip = @random_slip(edit rng)
   batch = "{slip.part} {slip.size} {slip.first}-{slip.last}"
   (piece, card) = (@piece(slip.part, slip.size, slip.first), @card(slip.part, slip.size))
 
-  match rng.below(43) {
-    0..=1 | 40 => {
+  match action_pool[rng.below(action_pool.size)] {
+    :approve => {
       revised = if rng.below(3) == 0 { parts } else { [slip.part] }
       chosen: List<(Text, Text)> = revised.map(part => (part, cards[rng.below(cards.size)]))
       named = @ordered.keys().filter(size => size == slip.size or rng.below(3) == 0)
       only: List<Text>? = if rng.below(3) == 0 { named } else { none }
       (@approve(chosen, only, edit rng), true)
     }
-    2 | 41 => {
+    :order => {
       (size, outfits) = (sizes[rng.below(sizes.size)], 1 + rng.below(2))
       @ordered.get_or_insert(size, 0) += outfits
       ("order {size} {outfits}", true)
     }
-    42 => {
+    :cancel => {
       (size, outfits) = (sizes[rng.below(sizes.size)], 1 + rng.below(3))
       ("cancel {size} {outfits}", @cancel(size, outfits))
     }
-    3..=4 => {
+    :discard => {
       is_lost = rng.below(2) == 0
       ("discard {batch}{if is_lost { " lost" } else { "" }}", @discard(slip, is_lost))
     }
-    5..=10 => {
+    :receive => {
       name = stocked[rng.below(stocked.size)]
       @stock[name] += 12
       ("receive 12 {name}", true)
     }
-    11..=20 if piece != "" => {
+    :undo if piece != "" => {
       step = letter_at(piece, piece.size - 1).step
       if rng.below(4) > 0 { return ("undo {batch} {step}", @undo(slip, step, 0)) }
       ("undo {batch} {step} damaged 3 white", @undo(slip, step, 3))
     }
-    else => {
+    // A piece with nothing on it to undo is worked on instead.
+    :undo | :work => {
       steps: List<Text> = List.filled_by([1, 1, 2, 3][rng.below(4)], ahead => {
         at = piece.size + ahead
         if at < card.size { letter_at(card, at).step } else { "plumes" }
@@ -406,6 +420,7 @@ fn expect_old_figures(model: Model, books: OldBooks, both: Both, catalog: [Mater
 
   expect both.sent_back().filter(row => row.by_old > 0).map(row => "{row.label} {row.by_old}")
     == sent_back
+  expect both.tracker.sent_back().size == sent_back.size
   expect both.shortages(catalog).map(row => row.by_old)
     == stocked.map(name => max(needed[name] - books.stock[name], 0))
   for row in both.outfits() {
@@ -480,7 +495,7 @@ fn check_random_diary(seed: u64) -> Set<Text> {
     expect_same(model, both)
     expect_same_cards(model, both, book.materials.values())
     expect_old_figures(model, books, both, book.materials.values())
-    expect both.sent_back().all(row => row.by_old <= model.ordered[row.label.last_bytes(1)])
+    expect both.tracker.sent_back().all(((_, size), count) => count <= model.ordered[size])
 
     seen.add(kind_of(added[0].event))
     if both.outfits().any(row => row.by_new > 0) { seen.add("outfit") }

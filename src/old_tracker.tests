@@ -6,7 +6,7 @@ import ./samples {
 }
 
 // Ten skirts are ordered. Two are finished, three more have their stones, and three more are cut.
-fn halfway() -> OldTracker {
+fn tracker_of_ten_skirts() -> OldTracker {
   var tracker = OldTracker.open()
   events: List<Event> = [
     :order("M", 10),
@@ -27,14 +27,14 @@ fn OldTracker.revise(edit self, steps: [Step]) {
 fn OldTracker.skirts_sent_back(self) -> Int { @sent_back().get(("skirt", "M")) else 0 }
 
 test "it counts the pieces at each stage, the outfits and the shortages" {
-  tracker = halfway()
+  tracker = tracker_of_ten_skirts()
   expect tracker.at_each_stage("skirt", "M") == [("cut", 3), ("stones", 3), ("plumes", 2)]
   expect tracker.complete_outfits("M") == 2
   expect tracker.shortages() == Map.of_pairs([("stone", 100)])
 }
 
 test "removals and discards come off its counts" {
-  var tracker = halfway()
+  var tracker = tracker_of_ten_skirts()
   tracker.record(:undo(skirts(1, 1), "plumes", []), [])
   tracker.record(:discard(skirts(5, 6), false), [
     scrap_of("skirt", 5, [cut, stones]),
@@ -44,7 +44,7 @@ test "removals and discards come off its counts" {
 }
 
 test "a cancellation lowers its order, and its pieces come off like any discards" {
-  var tracker = halfway()
+  var tracker = tracker_of_ten_skirts()
   tracker.revise([cut, stones, white_plumes])
   tracker.record(:cancel("M", 4), [scrap_of("skirt", 7, [cut]), scrap_of("skirt", 8, [cut])])
   expect tracker.at_each_stage("skirt", "M") == [("cut", 1), ("stones", 3), ("plumes", 2)]
@@ -53,7 +53,7 @@ test "a cancellation lowers its order, and its pieces come off like any discards
 }
 
 test "a revision sends back all that's half made, and still counts the finished outfits" {
-  var tracker = halfway()
+  var tracker = tracker_of_ten_skirts()
   tracker.revise([cut, stones, gold_plumes])
   expect tracker.skirts_sent_back() == 6 and tracker.complete_outfits("M") == 2
 
@@ -62,7 +62,7 @@ test "a revision sends back all that's half made, and still counts the finished 
 }
 
 test "each revision books the same trimmings in, before any has come off" {
-  var tracker = halfway()
+  var tracker = tracker_of_ten_skirts()
   tracker.revise([cut, stones, gold_plumes])
   expect tracker.shortages()["stone"] == 160 - 60
   tracker.revise([cut, sew, stones, gold_plumes])
@@ -70,7 +70,7 @@ test "each revision books the same trimmings in, before any has come off" {
 }
 
 test "it budgets each size's own amounts, and a change to one size sends back the others too" {
-  var tracker = halfway()
+  var tracker = tracker_of_ten_skirts()
   tracker.approve(
     with_own_g([cut, stones, white_plumes], [short_cut, stones, gold_plumes]).cards[0]
   )
@@ -83,7 +83,7 @@ test "it budgets each size's own amounts, and a change to one size sends back th
 }
 
 test "an approval by size reaches only those sizes, until a plain one replaces it" {
-  var tracker = halfway()
+  var tracker = tracker_of_ten_skirts()
   tracker.record(:order("G", 2), [])
   tracker.record(:approve(Frozen.of(with_own_g([sew], [short_cut])), :only(["G"])), [])
   tracker.record(:approve(Frozen.of(design_of("hat", [sew])), :only(["G"])), [])
@@ -112,7 +112,7 @@ test "it goes by the steps' names, when one is renamed, added, removed or moved"
     ("cut plumes stones", "3 cut, 0 plumes, 5 stones", 5, 3),
     ("stones cut plumes", "0 stones, 6 cut, 2 plumes", 2, 6),
   )
-  var tracker = halfway()
+  var tracker = tracker_of_ten_skirts()
   tracker.revise(names.words().map(name => Step { name }))
   counts = tracker.at_each_stage("skirt", "M").map(((stage, pieces)) => "{pieces} {stage}")
   expect counts.join(", ") == stages
