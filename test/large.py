@@ -1,7 +1,6 @@
 #!/usr/bin/env python3
 """Runs each command of the built program on 20,000 outfits, which is several whole parades."""
-import os
-import subprocess
+from program import rows, save
 
 SIZES = ["P", "M", "G", "GG"]
 PARTS = ["skirt", "top", "hat"]
@@ -15,26 +14,16 @@ def design(name, plume):
     return lines
 
 
-def save(lines):
-    with open("diary", "w") as file:
-        file.write("\n".join(lines))
-
-
-def rows(command):
-    output = subprocess.check_output([os.environ["PROGRAM"], command, "diary"], text=True)
-    return [" ".join(line.split()) for line in output.splitlines()]
-
-
-racks = [f"{part} {size}" for part in PARTS for size in SIZES]
+lots = [f"{part} {size}" for part in PARTS for size in SIZES]
 diary = ["material satin cm", "trimming white each", "trimming gold each"]
 diary += design("first", "white") + design("golden", "gold")
 diary += ["week 1", "approve first", "receive 6000000 satin, 360000 white"]
 diary += [f"order {size} {OUTFITS}" for size in SIZES]
-diary += [f"work {rack} 1-{OUTFITS} cut sew plumes" for rack in racks]
+diary += [f"work {lot} 1-{OUTFITS} cut sew plumes" for lot in lots]
 diary += ["week 2", "approve golden"]
 
 # Every other piece is undone, which makes the rework list as long as it can be.
-diary += [f"undo {rack} {number} plumes" for rack in racks for number in range(1, OUTFITS, 2)]
+diary += [f"undo {lot} {number} plumes" for lot in lots for number in range(1, OUTFITS, 2)]
 save(diary)
 
 rework = rows("rework")

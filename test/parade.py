@@ -1,8 +1,8 @@
 #!/usr/bin/env python3
 """Times the built program on a whole parade, whose every piece is finished and then sent back."""
-import os
-import subprocess
 import time
+
+from program import rows, save
 
 SECONDS = 20
 
@@ -12,7 +12,7 @@ def parade(wings, parts, sizes, outfits, week_count):
     lines = ["material satin cm", "trimming white each", "trimming gold each"]
     weeks = [[] for _ in range(week_count)]
     weeks[0].append("receive 900000000 satin, 900000000 white")
-    racks, revisions = [], []
+    work, revisions = [], []
     for wing in range(wings):
         own_parts = [f"part{wing}-{part}" for part in range(parts)]
         own_sizes = [f"size{wing}-{size}" for size in range(sizes)]
@@ -23,31 +23,29 @@ def parade(wings, parts, sizes, outfits, week_count):
 
         weeks[0] += [f"order {size} {outfits}" for size in own_sizes]
         weeks[0].append(f"approve white{wing} for {' '.join(own_sizes)}")
-        racks += [f"work {part} {size} 1-{outfits} cut plumes" for size in own_sizes for part in own_parts]
+        work += [f"work {part} {size} 1-{outfits} cut plumes" for size in own_sizes for part in own_parts]
         revisions += [f"approve gold{wing} for {size}" for size in own_sizes]
 
     half = week_count // 2
-    for start, entries in [(0, racks), (half, revisions)]:
+    for start, entries in [(0, work), (half, revisions)]:
         for at, entry in enumerate(entries):
             weeks[start + at * half // len(entries)].append(entry)
 
     for number, entries in enumerate(weeks, 1):
         lines += [f"week {number}"] + entries
-    with open("diary", "w") as file:
-        file.write("\n".join(lines))
+    save(lines)
 
 
-def run(command):
+def timed(command):
     """Returns the report's rows, and the seconds that it took."""
     start = time.monotonic()
-    output = subprocess.check_output([os.environ["PROGRAM"], command, "diary"], text=True)
-    return [" ".join(line.split()) for line in output.splitlines()], time.monotonic() - start
+    return rows(command), time.monotonic() - start
 
 
 for wings, sizes, outfits in [(30, 5, 20), (1, 800, 1)]:
     parade(wings, 6, sizes, outfits, week_count=40)
-    rows, seconds = run("compare")
-    last_week = rows[max(at for at, row in enumerate(rows) if row.startswith("Week")):]
+    report, seconds = timed("compare")
+    last_week = report[max(at for at, row in enumerate(report) if row.startswith("Week")):]
     assert sum(row.endswith(f" {outfits} 0 -{outfits}") for row in last_week) == wings * sizes
     assert sum(row.endswith(f" 0 {outfits} +{outfits}") for row in last_week) == wings * sizes * 6
     assert seconds < SECONDS, f"compare took {seconds:.0f} s for {wings} wings of {sizes} sizes"
@@ -57,8 +55,8 @@ for wings, sizes, outfits in [(30, 5, 20), (1, 800, 1)]:
 # The last two also take the old tracker through the diary, which is about four times the work.
 for shape in [(1, 6, 1, 10000), (1, 6, 8000, 1), (1, 200, 200, 1), (60, 6, 5, 40)]:
     parade(*shape, week_count=2)
-    _, plain = run("rework")
+    _, plain = timed("rework")
     assert plain < SECONDS, f"rework took {plain:.0f} s for {shape}"
     for command, factor in [("stock", 4), ("cards", 4), ("compare", 16), ("stages", 16)]:
-        _, seconds = run(command)
+        _, seconds = timed(command)
         assert seconds < factor * (plain + 0.5), f"{command} took {seconds:.0f} s for {shape}"
