@@ -51,7 +51,7 @@ class Line:
         self.sent_back -= min(count, self.sent_back)
 
     def revise(self, stages):
-        """The old revision handling: all that's half made starts again, and the rack is left alone.
+        """The old revision handling: all that's half made is sent back, and no finished piece is.
 
         Returns the trimmings on the half-made pieces, which are expected back.
         """
