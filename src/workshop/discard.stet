@@ -34,23 +34,27 @@ pub fn Workshop.discard(edit self, batch: Batch, is_lost: Bool) -> List<Scrap> {
 
   claim every name: Text { @on_pieces(name) <= (old self).on_pieces(name) }
 
-  var tickets = List<Ticket>()
+  // Listing the tickets first, as `cancel` has to, would make a large batch slower.
+  var discarded = List<Scrap>()
   for offset in 0..batch.pieces() {
-    invariant tickets.size == offset and every at, listed in tickets {
-      listed == batch.ticket(batch.first + at) and @can_discard(listed, is_lost)
+    invariant every ticket: Ticket {
+      if batch.has(ticket) and ticket.number < batch.first + offset {
+        (old self).can_discard(ticket, is_lost) and not @pieces.has(ticket)
+      } else {
+        @pieces.get(ticket) == (old @pieces).get(ticket)
+      }
     }
 
-    invariant every other: Ticket {
-      tickets.has(other) == (batch.has(other) and other.number < batch.first + offset)
+    invariant discarded.size == offset and every at, scrap in discarded {
+      scrap.ticket == batch.ticket(batch.first + at) and scrap.done == (old self).done(scrap.ticket)
     }
 
     ticket = batch.ticket(batch.first + offset)
-    if not @pieces.has(ticket) { fail Refusal { ticket, reason: :not_started } }
     if not is_lost { @check_salvage(ticket, :discard) }
-    tickets.push(ticket)
+    discarded.push(@throw_away(ticket))
   }
 
-  @throw_away(tickets)
+  discarded
 }
 
 // The piece has one of the highest numbers in this size's order.
@@ -110,9 +114,27 @@ pub fn Workshop.cancel(edit self, size: Str, outfits: Quantity) -> List<Scrap> {
   ordered = @ordered(size)
   left = Count.of(ordered - outfits) else fail TooManyCancelled { size, ordered }
 
+  // Every piece is checked before any goes, so that a refusal changes nothing.
   tickets = @started_above(size, left)
   for ticket in tickets { @check_salvage(ticket, :cancel) }
-  discarded = @throw_away(tickets)
+
+  var discarded = List<Scrap>()
+  for at, ticket in tickets {
+    invariant every other: Ticket {
+      if tickets[..at].has(other) {
+        not @pieces.has(other)
+      } else {
+        @pieces.get(other) == (old @pieces).get(other)
+      }
+    }
+
+    invariant discarded.size == at and every index, scrap in discarded {
+      scrap.ticket == tickets[index] and scrap.done == (old self).done(scrap.ticket)
+    }
+
+    discarded.push(@throw_away(ticket))
+  }
+
   @orders[size] = left
   discarded
 }
@@ -172,42 +194,7 @@ fn Workshop.check_salvage(self, ticket: Ticket, disposal: Disposal) {
   }
 }
 
-fn Workshop.throw_away(edit self, tickets: [Ticket]) -> List<Scrap> {
-  proved require tickets.all_distinct(ticket => ticket)
-  proved require every ticket in tickets { @pieces.has(ticket) }
-
-  claim identical(@orders, old @orders) and identical(@parts, old @parts)
-  claim every ticket: Ticket {
-    if tickets.has(ticket) {
-      not @pieces.has(ticket)
-    } else {
-      @pieces.get(ticket) == (old @pieces).get(ticket)
-    }
-  }
-
-  claim result.size == tickets.size and every at, scrap in result {
-    scrap.ticket == tickets[at] and scrap.done == (old self).done(scrap.ticket)
-  }
-
-  claim every name: Text { @on_pieces(name) <= (old self).on_pieces(name) }
-
-  var discarded = List<Scrap>()
-  for at, ticket in tickets {
-    invariant every other: Ticket {
-      if tickets[..at].has(other) {
-        not @pieces.has(other)
-      } else {
-        @pieces.get(other) == (old @pieces).get(other)
-      }
-    }
-
-    invariant discarded.size == at and every index, scrap in discarded {
-      scrap.ticket == tickets[index] and scrap.done == (old self).done(scrap.ticket)
-    }
-
-    done = @pieces.swap_remove(ticket) else panic("the piece was started")
-    discarded.push(Scrap { ticket, done })
-  }
-
-  discarded
+fn Workshop.throw_away(edit self, take ticket: Ticket) -> Scrap {
+  done = @pieces.swap_remove(ticket) else fail Refusal { ticket, reason: :not_started }
+  Scrap { ticket, done }
 }
