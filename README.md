@@ -1,28 +1,16 @@
 # Costumes Changed Halfway
 
-A carnival workshop sews hundreds of matching costumes while the designer is still changing them. This command reads the workshop's diary, and decides which half-made pieces can **continue**, which need **rework**, and which can only **give up** their trimmings.
+A carnival workshop sews hundreds of matching costumes while the designer is still changing them. This command reads the workshop's diary of designs, orders and work. It decides which half-made pieces can **continue**, which need **rework**, and which can only **give up** their trimmings.
 
-It takes that job over from the workshop's old Python tracker, in tracker/, and goes on using that tracker's materials store.
+It takes that job over from the workshop's old Python tracker, in tracker/. It keeps its stock in that tracker's materials store, and can set the two trackers' answers side by side.
 
 ## Running it
-Build it with `stet build`, which needs Python 3.11 or later and a C compiler. Then:
+You need Python 3.11 or later and a C compiler. Build the command, and ask for the example diary's rework list at the end of week 3:
 
+    stet build
     tmp/main rework examples/araras.diary --week 3
-    tmp/main stock examples/araras.diary --week 3
-    tmp/main cards examples/araras.diary --week 3
-    tmp/main compare examples/araras.diary
-    tmp/main stages examples/araras.diary --week 1
-    tmp/main rework examples/araras.diary --if-approved mais-brilho
 
-| Command | Prints |
-|-|-|
-| `rework` | The pieces that are sent back, the steps to undo, in order, and what that would salvage |
-| `stock` | Each material's stock, what finishing the order needs, what's short, and what's still to come off |
-| `cards` | For each part of each ordered size's outfit, the design in force, how many pieces are finished, and what one piece takes |
-| `compare` | Both trackers' complete outfits by size, rework lists and shortages, for each week |
-| `stages` | The old tracker's count of the pieces at each stage |
-
-`--week N` stops at the end of that week. With `--if-approved DESIGN`, `rework`, `stock` and `cards` answer as if that draft had just been approved. Add `--for G,GG` to try it in just those sizes. The first example prints:
+It prints:
 
     Started pieces: 370 to continue, 150 to rework, 100 to give up.
 
@@ -36,12 +24,53 @@ Build it with `stet build`, which needs Python 3.11 or later and a C compiler. T
     costeiro  M     1-25     give up  undo plumas, discard      500 pluma-azul
     costeiro  M     26-40    give up  discard
 
-It exits with 1 if the diary has a mistake or lacks the named design, or if `--for` repeats a size or names one that isn't ordered in the weeks followed. It exits with 2 for a wrong option, such as a `--for` with an empty name or no `--if-approved`, or for a file that can't be read, and with 3 if output was lost. It changes no file.
+So skirts 1 to 50 in size P need two steps undone, which would free 10,000 cm of braid. The back pieces can't be saved, so they're discarded once any plumes are off. The command changes no file. To record work, add lines to the diary.
+
+## What's proved, and what's only tested
+The proofs cover the command's own decisions, whatever state the workshop is in:
+- **Outfits.** A size has as many complete outfits as it has finished pieces of its scarcest part. A piece is finished when it has exactly the steps that are approved for its size.
+- **Revisions.** A revision doesn't change the fate of a piece that hasn't reached the changed step. Rework goes back to the first changed step and no further, and nobody is told to undo a permanent step. Unless its part is dropped, no piece is given up that undoing could save.
+- **The rework list.** It has each piece that doesn't match the approved design once, with its fate and the steps to undo, and no other piece. An approval adds no piece that hasn't reached the changed step, or whose size's steps and amounts it leaves as they were.
+- **Approvals.** An approval puts its design's steps and name in force for the parts that it sets, in the sizes that it covers, and changes no order or piece. Other parts keep their steps. Other sizes keep their steps, rework and complete outfits, and as many of their pieces still need each step.
+- **Orders.** Only `order` and `cancel` change an order, by their own number and in their own size. A `cancel` removes just the pieces with the numbers that it takes off, and changes no approved design. No piece has a number beyond its size's order.
+- **Late sizes.** A week isn't accepted if a size that's new in it ends without a part that every size from earlier weeks then has, unless an approval has dropped that part for it.
+- **Lines about pieces.** The checks on `work`, `undo`, `discard` and `cancel` accept a line just when it meets [its condition](#lines-that-cant-have-happened), unless the store is short or a total is too large to count. An accepted line makes its change to every piece that it names, and to no other.
+- **Salvage.** A piece with trimmings listed to salvage keeps all its steps, except on an `undo` or a line that says `lost`. For each `undo`, the store is told once to take back the trimmings that came off, less the damage, and nothing else comes back.
+- **Stock.** The store is told to book each delivery in full, and to give out just what goes on to the pieces. What has come back and what's still on the pieces never add up to more than went out.
+
+That there's enough in stock is checked on every call: nothing is issued until the Python store has said that it has enough.
+
+These jobs are **only tested**:
+- Reading the diary and the options is only tested. That includes the slips that are refused, finding a design by its name and working out each size's steps from the `for` lines.
+- So is following the diary: that each line is taken once, in order and as it's written, and that the command stops just when one is refused and names the right line, piece and step.
+- So is the rest of the late-size check: that it refuses no other week, and which line, size and part it names.
+- So are the amounts that are needed, short or to be salvaged, and the count of the pieces that have each fate.
+- So is putting the reports together, which includes the comparison, the totals in `cards`, which rows there are and their order, printing and the exit codes.
+- So is all of the Python, which includes the store's arithmetic and the old tracker's answers, and so is what the old tracker is told.
+
+The tests include random diaries, which are checked against a plain model of the workshop and of the old tracker. To run everything, use `stet prove --thorough` and `stet test --thorough --scripts`.
+
+## Commands and options
+Each command takes a diary, as in `tmp/main stock examples/araras.diary`.
+
+| Command | Prints |
+|-|-|
+| `rework` | The pieces that are sent back, the steps to undo, in order, and what that would salvage |
+| `stock` | Each material's stock, what finishing the order needs, what's short, and what's still to come off |
+| `cards` | For each part of each ordered size's outfit, the design in force, how many pieces are finished, and what one piece takes |
+| `compare` | Both trackers' complete outfits by size, rework lists and shortages, for each week |
+| `stages` | The old tracker's count of the pieces at each stage |
+
+`--week N` stops at the end of that week. Later weeks are still read, but aren't followed. With `--if-approved DESIGN`, `rework`, `stock` and `cards` answer as if that draft had just been approved, and `--for G,GG` tries it in just those sizes.
+
+| Exit code | Why |
+|-|-|
+| 1 | The diary is refused or lacks the named design, or `--for` repeats a size or names one that isn't ordered in the weeks followed. |
+| 2 | The file can't be read, or an option is wrong, such as a `--for` with an empty name or no `--if-approved`. |
+| 3 | Output was lost. |
 
 ## The diary
-The diary is UTF-8 text, in the order that things happened. `#` begins a comment, a name is one word, and indenting is optional. Materials and designs can be written anywhere before their first use.
-
-A comment can have a line to itself. After other words, its `#` needs a space before it, and a space or the line's end after it. On a `step` line it also has to come after the colon, so a step with no materials needs its comment on another line.
+The diary is UTF-8 text, in the order that things happened. A name is one word, indenting is optional, and `#` begins a comment. Materials and designs can be written anywhere before their first use.
 
 | Line | Meaning |
 |-|-|
@@ -62,36 +91,50 @@ A comment can have a line to itself. After other words, its `#` needs a space be
 | `work saia M 1-40 corte costura` | These pieces had these steps done |
 | `undo saia M 1-40 plumas damaged 7 pluma` | This step came off. Its trimmings return to stock, less any that were damaged in the whole batch. |
 | `discard saia M 7` | These pieces were thrown away, and their numbers are free for replacements |
-| `discard saia M 1-5 lost` | The same, and they really went with all that was on them. Neither line returns anything to stock. |
+| `discard saia M 1-5 lost` | The same, and they really went with all that was on them. |
 
 Correct a mistyped figure in its own line. In a revision, a changed figure is a change of design, so revising a permanent cut from 150 to 151 cm gives up every piece that's been cut to that figure.
 
-### A fitting
-At a fitting, the G skirts turn out too short. The example diary ends with a draft that gives them more satin:
+### Sizes that differ
+For each part and size, the latest approval that sets or drops that part and covers that size counts. So a plain `approve` replaces earlier approvals by size of the parts that it sets. Sizes may have different parts, and a size's outfits need just its own.
 
-    design prova
-      part saia
-        permanent step corte: 150 cetim
-          for G: 180 cetim
-        step costura: 12 linha
-        step bordado penas: 180 galão, 5 linha
-        step barra: 4 linha
+A piece is judged by its own size's steps alone. The example diary ends with a draft, `prova`, that cuts the G skirts longer. It would give up those 80 skirts, and not all 300:
 
-A piece is judged by its own size's steps alone, so this gives up 80 skirts and not all 300. `tmp/main rework examples/araras.diary --if-approved prova --for G` prints:
+    tmp/main rework examples/araras.diary --if-approved prova --for G
 
-    Started pieces: 820 to continue, 0 to rework, 80 to give up.
+### When dancers drop out
+If three dancers in size M leave, don't correct `order M 140`, but add `cancel M 3` in the week that it happened. Numbers 138 to 140 are then no longer ordered, and what their pieces took stays issued. From that line on, the reports go by the smaller order, and earlier weeks report as they did. A later `order` gives those numbers out again, as pieces that haven't been started.
 
-    Part  Size  Numbers  Fate     What to do                         To salvage
-    saia  G     1-80     give up  undo barra, undo bordado, discard  14400 galão
+A size can be cancelled down to 0. It keeps its place in the reports, and can still be named in `approve ... for` and `--for`.
 
-To go ahead, add `approve prova for G` to the diary. Then `cards` begins:
+## Refusals
+A refusal gives a line's number, and no report. It's for the first slip in the diary or, if there's none, for the first thing that goes wrong as the weeks are followed.
 
-    Part      Size  Design         Finished    One piece takes
-    saia      P     asas           80 of 80    150 cetim, 21 linha, 180 galão
-    saia      M     asas           140 of 140  150 cetim, 21 linha, 180 galão
-    saia      G     prova          0 of 80     180 cetim, 21 linha, 180 galão
+### Slips
+These are refused even in a draft or after `--week`:
+- **A `#` that may not be a comment's.** A comment can have a line to itself. After other words, its `#` needs a space before it, and a space or the line's end after it. On a `step` line it also has to come after the colon, so a step with no materials needs its comment on another line. That refuses `approve brilho #2 for G` and `step tingir cor # 12: 5 tinta`. But `approve brilho # 2 for G` can't be told from a comment, so it **approves `brilho` for every size**. Keep `#` out of names.
+- **A forgotten colon,** as in `step plumas 10 pluma`. A step with no colon can't have, in its pattern, a whole number directly followed by a material that's declared above it.
+- **A stray capital,** as in `part Saia` after `part saia`. Two `part` lines can't give names that differ only in upper and lower case. Nor can the sizes in `order` and `for` lines.
+- **A drop that drops nothing,** as in `drop cpa`. A `part` line above it, in any design, has to have exactly that name. A part can be dropped again.
+- **A `for` line that's incomplete or repeated.** It needs a step above it in its part, a size, a colon and amounts. A step can't be given a size twice.
+- **An approval for the wrong sizes.** `approve ... for` needs at least one size, each just once, and each with an `order` line above it.
+- **A malformed `cancel`.** It needs just a size and a whole number from 1 up.
 
-For each part and size, the latest approval that sets that part and covers that size counts. So a plain `approve` replaces earlier approvals by size of the parts that it sets. A new part or a `drop` follows the same rule, so sizes may have different parts, and a size's outfits need just its own.
+Other misspellings, such as `part sia` for `saia` or a wrong size in a `for` line, can't be told from a new name, and aren't caught.
+
+### Lines that can't have happened
+These are checked only in the weeks that are followed.
+
+| Line | Its condition |
+|-|-|
+| `work` | Each piece is ordered, matches the approved design and needs that step next. |
+| `undo` | The rework list has that step next for each piece, so a removal can't be written twice. No more is damaged than came off. |
+| `discard` | Each piece has been started, and either has nothing listed to salvage or the line says `lost`. |
+| `cancel` | At least that many are on order, and none of their pieces has anything listed to salvage. |
+
+`work` is also refused if the store is short, and so is any line that makes a total too large to count.
+
+A refusal for salvage gives the first such piece, and the step to undo next. Write its `undo` above the line, or discard it as `lost` if the trimmings really went with it. A `cancel` can't say `lost` itself.
 
 ### A size that's ordered late
 Say that the skirt was approved `for P M G`, which was every size so far, and GG is ordered weeks later. The command doesn't guess which skirt GG should have. So in that same week, approve a design for GG that sets the skirt, or one that drops it. Otherwise GG's first `order` line is refused:
@@ -100,36 +143,12 @@ Say that the skirt was approved `for P M G`, which was every size so far, and GG
 
 This goes for each part that, at the end of that week, is in the outfit of every size from earlier weeks. A size at 0 counts like any other. Any approval so far that covers the new size will do, and a plain one covers them all. **A part that only some earlier sizes have isn't checked,** and nothing is if there are no sizes from earlier weeks. Look at `cards` to see that a new size has all its parts.
 
-### When dancers drop out
-Three dancers in size M leave. Don't correct `order M 140`, but add `cancel M 3` in the week that it happened. Numbers 138 to 140 are then no longer ordered, and their started pieces are discarded, whatever their part. What those took stays issued, and nothing returns to stock. With that line at the end of the example diary, `cards` has:
+The check is made at the end of the size's first week, if that week is followed. So any other refusal in that week comes first, and `--if-approved` can't supply the part. Of several gaps, the message gives the earliest `order` line, and then the part that was first approved.
 
-    saia      M     asas           137 of 137  150 cetim, 21 linha, 180 galão
+## The old tracker
+The two trackers agree until a part is approved for a second time in some size, which the old one takes as a revision even if nothing has changed. It's given each size's own steps, and an approval by size reaches only those sizes. A `cancel` lowers its order, and it takes the pieces as ordinary discards.
 
-From that line on, needs, shortages and complete outfits go by the smaller order too, and `work` on a cancelled number is refused. Earlier weeks report as they did. A later `order` gives those numbers out again, as pieces that haven't been started. The old tracker lowers its order too, and takes the pieces as ordinary discards.
-
-A size can be cancelled down to 0. It keeps its place in the reports, and can still be named in `approve ... for` and `--for`.
-
-If the rework list has trimmings to salvage from one of those pieces, the line is refused, as a plain `discard` would be. Write the piece's `undo` above it, or a `discard ... lost` if the trimmings really went with it.
-
-### Slips that are refused
-A refusal gives the line's number, and no report. These count in drafts and after `--week` too:
-- **A `#` that may not be a comment's,** as in `approve brilho #2 for G` or `step tingir cor # 12: 5 tinta`. But `approve brilho # 2 for G` can't be told from a comment, so it **approves `brilho` for every size**. Keep `#` out of names.
-- **A forgotten colon,** as in `step plumas 10 pluma`. A step with no colon can't have, in its pattern, a whole number directly followed by a material that's declared above it.
-- **A stray capital,** as in `part Saia` after `part saia`. Two `part` lines can't give names that differ only in upper and lower case. Nor can the sizes in `order` and `for` lines.
-- **A drop that drops nothing,** as in `drop cpa`. A `part` line above it, in any design, has to have exactly that name. A part can be dropped again.
-- **A `for` line that's incomplete or repeated.** It needs a step above it in its part, a size, a colon and amounts. A step can't be given a size twice.
-- **An approval for the wrong sizes.** `approve ... for` needs at least one size, each just once, and each with an `order` line above it.
-- **A malformed `cancel`.** It needs just a size and a whole number from 1 up.
-
-These count only in the weeks that are followed:
-- **Cancelling too many.** A `cancel` can't take off more than its size then has on order.
-- **A forgotten removal.** A `discard` is refused while the rework list has anything to salvage from a piece that it names. The message gives the first such piece, and the step to undo next. Write the `undo` first, or add `lost` if the trimmings really went with the piece. A piece with nothing listed to salvage, such as a botched one, can be discarded with the word or without it. A `cancel` is refused in the same way for the pieces that it would discard, but can't say `lost` itself.
-- **A late size that lacks a part,** as described above. It's checked at the end of the size's first week, so any other refusal in that week comes first, and `--if-approved` can't supply the part. Of several, the message gives the earliest `order` line, and then the part that was first approved.
-
-Other misspellings, such as `part sia` for `saia` or a wrong size in a `for` line, can't be told from a new name, and aren't caught.
-
-## Why the trackers differ
-They agree until a part is approved for a second time in some size, which the old one takes as a revision even if nothing has changed. It's given each size's own steps, and an approval by size reaches only those sizes. It only keeps tallies, and can't tell one piece from another. So `compare` shows how many pieces each sends back, and equal counts may be of different pieces.
+It only keeps tallies, and can't tell one piece from another. So `compare` shows how many pieces each tracker sends back, and equal counts may be of different pieces.
 
 Its tallies go by a step's **name** alone. Each is the number of pieces that have a step of that name, whatever its design, pattern or place. It takes the tally of the approved design's last step as the *finished* pieces, and the rest of the largest tally as *half made*.
 
@@ -162,34 +181,3 @@ Say that 8 skirts have `corte`, 5 of them have `plumas` too, and 2 of those are 
 | Swaps the first two | 0 plumas, 6 corte, 2 barra | 2 | 6 |
 
 So renaming the example's `barra` to `bainha` takes the old tracker's complete outfits from 300 to 0. Approving `asas` again then sends back 300 finished skirts, which it also counts as complete.
-
-## What's proved, and what's tested
-The proofs cover the command's own decisions, whatever state the workshop is in. They don't cover the old tracker's answers. Every report also depends on these jobs, which are **only tested**:
-- **Reading the diary and the options.** That includes working out each size's steps from the `for` lines, finding a design by its name, the checks on comments, colons, capitals, drops and sizes, `--week`, `--if-approved` and `--for`.
-- **Following the diary.** Each line has to be taken once, in order, and put to its check as it's written. The command has to stop just when a line is refused, and name the right line, piece and step.
-- **All of the Python,** which includes the store's arithmetic, and what the old tracker is told.
-- **Putting the reports together,** which includes the comparison, the totals in `cards`, the order of the rows, printing and the exit codes.
-
-| | Proved | Only tested |
-|-|-|-|
-| Outfits | A size has as many complete outfits as it has finished pieces of its scarcest part. A piece is finished when it has exactly the steps that are approved for its size. | |
-| Orders | An `order` adds its outfits to its own size, and only `order` and `cancel` change an order. No piece has a number beyond its size's order. | |
-| Cancellations | A `cancel` takes its outfits off its own size, and removes each piece with one of those numbers. It changes no other size's order, no approved design and no piece whose number is still ordered. | That a size at 0 keeps its place in the reports |
-| Approvals | An approval puts its design's steps and name in force for the parts that it sets, in the sizes that it covers. It changes no other part or size, no order and no piece. | |
-| Late sizes | A week isn't accepted if a size that's new in it ends without a part that every size from earlier weeks then has, unless an approval has dropped that part for it. | That the check refuses no other week, and which line, size and part it names |
-| Other sizes | An approval for some sizes changes no other size's rework or complete outfits, or how many of its pieces still need each step. | |
-| Continue, rework or give up | A revision doesn't change the fate of a piece that hasn't reached the changed step. Rework goes back to the first changed step and no further. Nobody is told to undo a permanent step. Unless its part is dropped, no piece is given up that undoing could save. | The count of the pieces that have each fate |
-| The rework list | Each piece that doesn't match the approved design is listed once, with its fate and the steps to undo, and no other piece is. An approval adds no piece that hasn't reached the changed step, or whose size's steps and amounts it leaves as they were. | That neighbors share a line, and the amounts to salvage |
-| `work`, `undo` and `discard` | A line that's accepted makes its change to every piece that it names, and to no other. | |
-| Salvage | A piece with trimmings listed to salvage keeps all its steps, except on an `undo` or a line that says `lost`. A `discard` or a `cancel` returns nothing to stock. | |
-| Stock | The store is told to book each delivery in full, and to give out just what goes on to the pieces. For each `undo`, it's told once to take back the trimmings that came off, less the damage, and nothing else comes back. So what has come back and what's still on the pieces never add up to more than went out. | The amounts that finishing the order needs, and shortages |
-
-It's also proved what each line's check accepts:
-- `work`, just when each piece is ordered, matches the approved design and needs that step next.
-- `undo`, just when the rework list has that step next for each piece, and no more is damaged than came off.
-- `discard`, just when each piece has been started, and either has nothing listed to salvage or the line says `lost`.
-- `cancel`, just when at least that many are on order, and none of their pieces has anything listed to salvage.
-
-Besides that, a line is refused if a total is too large to count. Stock is checked on every call: no material is issued until the Python store has said that it has enough.
-
-The tests check random diaries against a plain model of the workshop. Those have patterns, steps with several materials or none, orders that grow and are cancelled, designs of two parts, amounts and approvals by size, and lines that can't have happened. The model also checks the old tracker's figures, as they're described above.
