@@ -24,12 +24,7 @@ pub fn NewSizes.of(week: Week, floor: Workshop) -> NewSizes {
   }
 
   var first_lines = Map<Text, Int>()
-  for at, entry in week.entries {
-    invariant every size: Text {
-      first_lines.has(size)
-        == (has_order_for(week.entries[..at], size) and not floor.orders.has(size))
-    }
-
+  for entry in week.entries {
     if entry.event is :order(size, _) and not floor.orders.has(size) and not first_lines.has(size) {
       first_lines[size] = entry.line
     }

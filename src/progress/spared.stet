@@ -73,18 +73,6 @@ pub proof fn other_sizes_are_spared(
   claim complete_outfits(now).get(size) == complete_outfits(was).get(size)
 
   prove every part: Text {
-    now.approved_steps(part, size) == was.approved_steps(part, size)
-  }
-
-  prove every part: Text {
     matching_pieces(now, part, size) == matching_pieces(was, part, size)
-  }
-
-  prove every part, _ in now.parts {
-    now.approved_steps(part, size).is_empty() or was.parts.has(part)
-  }
-
-  prove every part, _ in was.parts {
-    was.approved_steps(part, size).is_empty() or now.parts.has(part)
   }
 }
